@@ -1,0 +1,25 @@
+# Notes
+
+## Open questions
+The spec leaves these open. Each says what the lab does today.
+
+- **What becomes of a job that misses its deadline?** It runs on until it's finished, under its old deadline. It isn't dropped.
+- **May two jobs of one task run at once?** No. A job is ready once it has been released and the task's earlier jobs have finished. A job that waits behind another can still miss its own deadline.
+- **What if a job is preempted while it pays for a migration?** It still owes the rest. If it then moves again, it owes another whole cost on top.
+- **Which processor does a job get?** A running job keeps its own. Then, in order of deadline, a job that resumes gets the one that it last ran on, if that's free. The others get the lowest-numbered free ones, in order of deadline.
+- **Who may see a task set?** Only the member who saved it. Anyone who can reach the server may join.
+
+## Rules that must always hold
+1. At every tick, the running jobs are the ready jobs with the earliest deadlines, and a tie goes to the lower task id. No processor idles while a ready job waits.
+2. No more jobs run than there are processors, and no job runs on two processors in one tick.
+3. A job that resumes on another processor does no work until it has paid the migration cost. No other job pays.
+4. Every deadline miss is reported exactly once, at the tick when the deadline passes with work remaining. A job that's on time is never reported.
+5. A run's timeline, summary and list of misses tell the same story, and one that's cut short never looks complete.
+6. A run that was accepted gets its summary, even if the server crashes.
+7. Nobody else can see or change my task sets and runs.
+
+## Other rules
+- Every task releases its first job at tick 0. A deadline may be shorter or longer than the period, and shorter than the execution time.
+- A job that finishes exactly at its deadline is on time.
+- A job's first start is never a migration, wherever the task's last job ran.
+- A deadline at the very end of a run is judged, and a later one isn't.
