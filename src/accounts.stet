@@ -1,0 +1,15 @@
+// Members' accounts.
+import server/http { Anyone, NoLimit, Request, Response }
+import server/members
+import server/verbs { Verbs }
+import ./database
+
+pub fn add_routes(edit router: http.Router<Text>) {
+  // Hashing a password needs a longer time limit.
+  router.with(members.slow, group => group.write("POST /join", join))
+}
+
+// server/members limits the rate itself.
+fn join(_: Anyone<NoLimit>, request: Request) -> Response {
+  members.sign_up_by_name(request, database.accounts)
+}
