@@ -3,6 +3,9 @@
 // Tick t lasts from time t to time t + 1. Jobs and processors are numbered from 1.
 import ./task_set { Task, Ticks }
 
+pub const max_processors = 256
+
+pub type Processor = Int where 1 <= it <= max_processors
 pub type MigrationCost = Int where 0 <= it <= 1_000_000_000
 
 pub fn release_of(task: Task, job: Int) -> Int { (job - 1) * task.period }
@@ -20,7 +23,7 @@ pub type Progress {
   pub readonly job: Int = 1,
   pub readonly work_left: Int,
   pub readonly owed: Int = 0,  // ticks of migration cost
-  pub readonly last_processor: Int? = none,
+  pub readonly last_processor: Processor? = none,
   pub readonly is_running: Bool = false,
 
   // The oldest unfinished job whose deadline is still to come.
@@ -45,7 +48,7 @@ pub fn Progress.deadline(self) -> Int {
 }
 
 // Puts the job on a processor. If that's a migration, it returns the processor that the job left.
-pub fn Progress.run_on(edit self, processor: Int, cost: MigrationCost) -> Int? {
+pub fn Progress.run_on(edit self, processor: Processor, cost: MigrationCost) -> Processor? {
   claim result == if old @last_processor == processor { none } else { old @last_processor }
   claim @owed == old @owed + if result is none { 0 } else { cost }
   claim @is_running and @last_processor == processor
