@@ -12,7 +12,7 @@ pub spec fn outranks(tasks: [Progress], a: Int, b: Int) -> Bool {
 
 // Returns the processor for each task's oldest job, or none if that doesn't run.
 pub fn assign(tasks: [Progress], processors: ProcessorCount) -> List<Processor?> {
-  claim result.size == tasks.size
+  claim result.size == tasks.size and result.count(given => given is not none) <= processors
 
   // Only a ready job runs, on a processor that exists and that it has to itself.
   claim every i, given in result {

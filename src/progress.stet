@@ -64,7 +64,7 @@ pub fn Progress.stop(edit self) { @is_running = false }
 
 // Returns the next time that the job is released, has paid or finishes, or that a deadline passes.
 pub fn Progress.next_event(self) -> Int {
-  claim result > @now
+  claim result == @next_event_time() and result > @now
 
   next_deadline = deadline_of(@task, @at_risk)
   if @is_running {
@@ -74,12 +74,23 @@ pub fn Progress.next_event(self) -> Int {
   if @is_ready() { next_deadline } else { release_of(@task, @job) }
 }
 
+pub spec fn Progress.next_event_time(self) -> Int {
+  release = (@job - 1) * @task.period
+  if @is_running {
+    min(due(@task, @at_risk), @now + if @owed > 0 { @owed } else { @work_left })
+  } else if release > @now {
+    release
+  } else {
+    due(@task, @at_risk)
+  }
+}
+
 // A job whose deadline has just passed, and the work that it still had to do.
 pub data LateJob { job: Int, work_left: Ticks }
 
 // Lets time pass, up to the next event at most. Returns the job that misses its deadline then.
 pub fn Progress.advance_to(edit self, time: Int) -> LateJob? {
-  proved require @now < time <= @next_event()
+  proved require @now < time <= @next_event_time()
 
   claim @now == time and @task == old @task
 

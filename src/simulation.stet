@@ -1,7 +1,9 @@
 // Runs a task set under global EDF. It jumps from one event to the next, so its time depends on the
 // number of jobs and not of ticks, and its memory on neither.
-import ./dispatch { ProcessorCount }
-import ./progress { MigrationCost, Processor, Progress }
+part simulation_terms
+
+import ./dispatch { ProcessorCount, outranks }
+import ./progress { MigrationCost, Processor, Progress, due }
 import ./task_set { RunTicks, Tasks, Ticks }
 
 // All that a schedule depends on.
@@ -50,12 +52,76 @@ pub fn Simulation.new(setup: Setup) -> Simulation {
 
 pub Simulation is Iterator {
   fn next(edit self) -> Span? {
+    claim (result is none) == (old @now >= @ticks)
+
     if @now < @ticks { @step() } else { none }
   }
 }
 
 fn Simulation.step(edit self) -> Span {
   proved require @now < @ticks
+
+  // Each span begins where the last ended, so every tick is in just one.
+  claim result.start == old @now < @now == result.end and @now <= @ticks
+  claim @tasks.size == (old @tasks).size
+    and every i, task in @tasks { task.task == (old @tasks)[i].task }
+
+  // No more jobs run than there are processors, and each has exactly one, to itself.
+  claim result.turns.size <= @processors
+    and every turn in result.turns { turn.processor <= @processors }
+  claim every a in 0..result.turns.size, b in 0..a {
+    result.turns[b].id.task < result.turns[a].id.task
+      and result.turns[b].processor != result.turns[a].processor
+  }
+
+  // Only ready jobs run.
+  claim every turn in result.turns {
+    1 <= turn.id.task <= @tasks.size
+      and turn.id.job == (old @tasks)[turn.id.task - 1].job
+      and is_released((old @tasks)[turn.id.task - 1], result.start)
+  }
+
+  // If a job is ready in any of these ticks and waits, every processor has one that outranks it.
+  claim every i, task in old @tasks {
+    if is_released(task, result.end - 1) and not has_turn(result.turns, i) {
+      result.turns.size == @processors
+        and every turn in result.turns { outranks(old @tasks, turn.id.task - 1, i) }
+    }
+  }
+
+  // A job that runs is charged if it moves, and pays before it works. One that doesn't is
+  // unchanged.
+  claim every turn in result.turns {
+    is_charged(
+      (old @tasks)[turn.id.task - 1],
+      turn,
+      @migration_cost,
+      result.end - result.start,
+      @tasks[turn.id.task - 1],
+    )
+  }
+
+  claim every i, task in @tasks {
+    has_turn(result.turns, i) or is_same_job((old @tasks)[i], task)
+  }
+
+  // A job is reported, once, exactly if its deadline passes in this span and it's then unfinished.
+  claim every i, task in @tasks {
+    every job: Int {
+      has_miss(result.misses, i, job)
+        == (job >= task.job and result.start < due(task.task, job) <= result.end)
+    }
+  }
+
+  claim every a in 0..result.misses.size, b in 0..a {
+    result.misses[b].id.task < result.misses[a].id.task
+  }
+
+  claim every miss in result.misses {
+    1 <= miss.id.task <= @tasks.size
+      and miss.tick == result.end
+      and miss.tick == due(@tasks[miss.id.task - 1].task, miss.id.job)
+  }
 
   start = @now
   assigned = dispatch.assign(@tasks, @processors)
@@ -72,8 +138,16 @@ fn switch_jobs(
   assigned: [Processor?],
   cost: MigrationCost,
 ) -> (List<Turn>, List<JobId>) {
+  proved require assigned.size == tasks.size
+
+  claim every i, task in tasks { is_switched((old tasks)[i], assigned[i], cost, task) }
+  claim are_turns(result.0, old tasks, assigned, cost)
+
   var turns = List<Turn>(), preempted = List<JobId>()
   for index, edit task in tasks {
+    invariant every i in 0..index { is_switched((old tasks)[i], assigned[i], cost, tasks[i]) }
+    invariant are_turns(turns, old tasks, assigned[..index], cost)
+
     id = JobId { task: index + 1, job: task.job }
     if assigned[index] is some(processor) {
       moved_from = task.run_on(processor, cost)
@@ -88,6 +162,9 @@ fn switch_jobs(
 }
 
 fn next_event(tasks: [Progress], end_of_run: Int) -> Int {
+  claim result <= end_of_run and every task in tasks { result <= task.next_event_time() }
+  claim result == end_of_run or any task in tasks { result > task.now }
+
   var earliest = end_of_run
   for task in tasks { earliest = min(earliest, task.next_event()) }
   earliest
@@ -95,8 +172,16 @@ fn next_event(tasks: [Progress], end_of_run: Int) -> Int {
 
 // Returns the jobs that finish at `time`, and those that miss their deadlines then.
 fn advance_all(edit tasks: [Progress], time: Int) -> (List<JobId>, List<Miss>) {
+  proved require every task in tasks { task.now < time <= task.next_event_time() }
+
+  claim every i, task in tasks { is_advanced((old tasks)[i], time, task) }
+  claim are_misses(result.1, tasks, old tasks, tasks.size, time)
+
   var finished = List<JobId>(), misses = List<Miss>()
   for index, edit task in tasks {
+    invariant every i in 0..index { is_advanced((old tasks)[i], time, tasks[i]) }
+    invariant are_misses(misses, tasks, old tasks, index, time)
+
     job = task.job
     if task.advance_to(time) is some(late) {
       id = JobId { task: index + 1, job: late.job }

@@ -1,0 +1,122 @@
+// The terms that simulation.stet's claims use. None of this is built into the program.
+part of simulation
+
+// ## What `step` promises
+
+spec fn is_released(task: Progress, tick: Int) -> Bool { (task.job - 1) * task.task.period <= tick }
+
+spec fn has_turn(turns: [Turn], index: Int) -> Bool {
+  any turn in turns { turn.id.task == index + 1 }
+}
+
+spec fn has_miss(misses: [Miss], index: Int, job: Int) -> Bool {
+  any miss in misses { miss.id.task == index + 1 and miss.id.job == job }
+}
+
+spec fn is_same_job(before: Progress, after: Progress) -> Bool {
+  after.job == before.job
+    and after.work_left == before.work_left
+    and after.owed == before.owed
+    and after.last_processor == before.last_processor
+}
+
+// What a turn of `length` ticks does to its job.
+spec fn is_charged(before: Progress, turn: Turn, cost: Int, length: Int, after: Progress) -> Bool {
+  has_moved = before.last_processor is some(last) and last != turn.processor
+  owed = before.owed + if has_moved { cost } else { 0 }
+  work = if owed > 0 { 0 } else { length }
+  turn.moved_from == (if has_moved { before.last_processor } else { none })
+    and turn.is_paying == (owed > 0)
+    and after.owed == owed - (length - work)
+    and if work == before.work_left {
+      after.job == before.job + 1
+        and after.work_left == before.task.execution_time
+        and after.last_processor is none
+    } else {
+      after.job == before.job
+        and after.work_left == before.work_left - work
+        and after.last_processor == turn.processor
+    }
+}
+
+// ## What the helpers of `step` promise it
+
+spec fn owed_on(task: Progress, processor: Int, cost: Int) -> Int {
+  task.owed + if task.last_processor is some(last) and last != processor { cost } else { 0 }
+}
+
+spec fn is_switched(before: Progress, given: Processor?, cost: Int, after: Progress) -> Bool {
+  after.task == before.task
+    and after.now == before.now
+    and after.job == before.job
+    and after.work_left == before.work_left
+    and after.is_running == (given is not none)
+    and if given is some(processor) {
+      after.last_processor == processor and after.owed == owed_on(before, processor, cost)
+    } else {
+      is_same_job(before, after)
+    }
+}
+
+spec fn are_turns(turns: [Turn], before: [Progress], assigned: [Processor?], cost: Int) -> Bool {
+  assigned.size <= before.size
+    and turns.size == assigned.count(given => given is not none)
+    and (every a in 0..turns.size, b in 0..a { turns[b].id.task < turns[a].id.task })
+    and (every i, given in assigned { given is none or has_turn(turns, i) })
+    and every turn in turns {
+      1 <= turn.id.task <= assigned.size
+        and assigned[turn.id.task - 1] == turn.processor
+        and is_turn_of(before[turn.id.task - 1], turn, cost)
+    }
+}
+
+spec fn is_turn_of(task: Progress, turn: Turn, cost: Int) -> Bool {
+  turn.id.job == task.job
+    and turn.moved_from
+      == (if task.last_processor == turn.processor { none } else { task.last_processor })
+    and turn.is_paying == (owed_on(task, turn.processor, cost) > 0)
+}
+
+spec fn is_advanced(before: Progress, time: Int, after: Progress) -> Bool {
+  length = time - before.now
+  paid = if before.is_running and before.owed > 0 { length } else { 0 }
+  work = if before.is_running and before.owed == 0 { length } else { 0 }
+  after.task == before.task
+    and after.now == time
+    and after.owed == before.owed - paid
+    and if work == before.work_left {
+      after.job == before.job + 1
+        and after.work_left == before.task.execution_time
+        and after.last_processor is none
+    } else {
+      after.job == before.job
+        and after.work_left == before.work_left - work
+        and after.last_processor == before.last_processor
+    }
+}
+
+// Whether these are the misses of the first `count` tasks.
+spec fn are_misses(
+  misses: [Miss],
+  after: [Progress],
+  before: [Progress],
+  count: Int,
+  time: Int,
+) -> Bool {
+  0 <= count <= after.size
+    and after.size == before.size
+    and (every a in 0..misses.size, b in 0..a { misses[b].id.task < misses[a].id.task })
+    and (every miss in misses {
+      1 <= miss.id.task <= count
+        and miss.tick == time
+        and miss.id.job >= after[miss.id.task - 1].job
+        and time == due(before[miss.id.task - 1].task, miss.id.job)
+    })
+    and every i in 0..count {
+      every job: Int {
+        if job >= after[i].job and before[i].now < due(before[i].task, job) <= time {
+          has_miss(misses, i, job)
+        }
+      }
+    }
+}
