@@ -19,5 +19,19 @@ pub Migrations is db.Schema {
     members_sql.create_table,
     session_sql.create_table,
     idempotency_sql.create_table,
+    db.step(
+      "create_task_set",
+      """
+        create table task_set (
+          id bigserial primary key,
+          member_id text not null references st_member on delete cascade,
+          name text not null,
+          task_count integer not null,
+          utilization numeric(19, 6) not null,
+          hyperperiod bigint,
+          tasks jsonb not null,
+          unique (member_id, id))
+        """,
+    ),
   ]
 }

@@ -65,9 +65,13 @@ fn all_jobs(setup: Setup) -> List<Job> {
     var release = 0, number = 1
     while release < setup.ticks {
       id = JobId { task: index + 1, job: number }
-      jobs.push(
-        Job { id, release, deadline: release + task.deadline, work_left: task.execution_time }
-      )
+      jobs.push(Job {
+        id,
+        release,
+        deadline: release + task.deadline,
+        work_left: task.execution_time,
+      })
+
       release += task.period
       number += 1
     }
