@@ -1,5 +1,6 @@
 // A slow, plain account of the spec and of NOTES.md, to compare the simulation with. It keeps every
 // job and goes through every tick, and calls none of the program's code.
+import random
 import ./simulation { JobId, Miss, Setup, Turn }
 import ./task_set { Task }
 
@@ -25,6 +26,20 @@ pub fn SmallRun.setup(self) -> Setup {
     migration_cost: @cost,
     ticks: @ticks,
   }
+}
+
+// Generated sets are mostly idle or swamped, and then few jobs are preempted. These are in between.
+pub fn busy_runs() -> List<Setup> {
+  var rng = random.new(1)
+  List.filled_by(300, _ => {
+    processors = 2 + rng.below(3)
+    tasks = List.filled_by(processors * 2, _ => {
+      period = 3 + rng.below(30)
+      Task { period, execution_time: 1 + rng.below(period), deadline: 1 + rng.below(2 * period) }
+    })
+
+    Setup { tasks, processors, migration_cost: rng.below(5), ticks: 150 }
+  })
 }
 
 // ## The model

@@ -29,17 +29,9 @@ test "every tick and every miss is as in the model" (run: SmallRun) {
   expect_same_as_model(run.setup())
 }
 
-// Generated sets are mostly idle or swamped, and then few jobs are preempted. These are in between.
 test "so are those of sets whose jobs often migrate" {
-  var rng = random.new(1), migrations = 0
-  for _ in 0..300 {
-    processors = 2 + rng.below(3)
-    tasks = List.filled_by(processors * 2, _ => {
-      period = 3 + rng.below(30)
-      task(period, 1 + rng.below(period), 1 + rng.below(2 * period))
-    })
-
-    setup = Setup { tasks, processors, migration_cost: rng.below(5), ticks: 150 }
+  var migrations = 0
+  for setup in model.busy_runs() {
     expect_same_as_model(setup)
     migrations += model.history_of(setup).jobs.sum(job => job.migrations)
   }
