@@ -18,3 +18,12 @@ pub TaskSets is row_ids.Table {
 }
 
 pub fn task_sets(member: auth.Owner) -> sql.Writable<TaskSets> { TaskSets.writable(member) }
+
+pub type Runs {}
+
+Runs is tables.OfMember {
+  name = "run"
+  member_column = "member_id"
+}
+
+pub fn runs(member: auth.Owner) -> sql.Writable<Runs> { Runs.writable(member) }

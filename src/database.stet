@@ -33,5 +33,20 @@ pub Migrations is db.Schema {
           unique (member_id, id))
         """,
     ),
+    db.step(
+      "create_run",
+      """
+        create table run (
+          id bigserial primary key,
+          member_id text not null,
+          task_set_id bigint not null,
+          processors integer not null,
+          migration_cost bigint not null,
+          ticks bigint not null,
+          foreign key (member_id, task_set_id) references task_set (member_id, id) on delete cascade);
+        create index run_by_member on run (member_id, id);
+        create index run_by_task_set on run (member_id, task_set_id, id)
+        """,
+    ),
   ]
 }

@@ -12,6 +12,7 @@ import server/session
 import server/session_sql
 import ./accounts
 import ./database
+import ./runs
 import ./saved_sets
 import ./search
 
@@ -19,6 +20,7 @@ fn add_routes(edit router: http.Router<Text>) {
   accounts.add_routes(edit router)
   saved_sets.add_routes(edit router)
   search.add_routes(edit router)
+  runs.add_routes(edit router)
   router.health("/healthz", () => true)
 }
 

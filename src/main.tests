@@ -1,6 +1,7 @@
 // These tests run the real server beside an empty database, on a simulated network and clock.
 import json
 import keys { FakeKeys }
+import tasks
 import server/access_test { Customer }
 import server/db { Schema }
 import server/scenarios { Reply, TestClient, anonymous, as_user, kill, start }
@@ -20,8 +21,8 @@ fn sign_up(name: Str) -> TestClient {
 }
 
 // Each task is its period, its execution time and its deadline.
-fn save_set(member: TestClient, name: Str, tasks: [(Int, Int, Int)]) -> Reply {
-  items = tasks.map(((period, time, deadline)) => {
+fn save_set(member: TestClient, name: Str, rows: [(Int, Int, Int)]) -> Reply {
+  items = rows.map(((period, time, deadline)) => {
     json.object()
       .put("period", period)
       .put("execution_time", time)
@@ -121,11 +122,118 @@ test "a search that makes no sense is refused" {
   })
 }
 
+// ## Runs
+
+// `more` has any other fields, each after a comma.
+fn add_run(
+  member: TestClient,
+  set_id: Int,
+  more: Str = "",
+  processors: Int = 2,
+  cost: Int = 0,
+) -> Reply {
+  body = "\{\"processors\":{processors},\"migration_cost\":{cost}{more}}"
+  member.post("/task-sets/{set_id}/runs", body)
+}
+
+test "a run lasts one hyperperiod, or as many as are asked for, or some ticks" {
+  with_server(() => {
+    ann = sign_up("ann")
+    _ = save_set(ann, "Dhall", dhall)
+    expect add_run(ann, 1).int_at("ticks") == 110
+    expect add_run(ann, 1, `,"hyperperiods":3`).int_at("ticks") == 330
+    expect add_run(ann, 1, `,"ticks":7`, processors: 4, cost: 3).status() == 201
+
+    run = ann.get("/runs/3")
+    expect run.int_at("ticks") == 7 and run.int_at("task_set_id") == 1
+    expect run.int_at("processors") == 4 and run.int_at("migration_cost") == 3
+  })
+}
+
+test "a run is refused if a number is out of range, or it's too long or too large" {
+  with_server(() => {
+    ann = sign_up("ann")
+    _ = save_set(ann, "Dhall", dhall)
+    expect add_run(ann, 1, processors: 0).status() == 400
+    expect add_run(ann, 1, processors: 257).status() == 400
+    expect add_run(ann, 1, cost: -1).status() == 400
+    for length in [`,"hyperperiods":0`, `,"ticks":0`, `,"hyperperiods":1,"ticks":1`] {
+      expect add_run(ann, 1, length).status() == 400
+    }
+
+    expect add_run(ann, 1, `,"hyperperiods":9223372036854775807`).text_at("code") == "too_long"
+    expect add_run(ann, 1, `,"hyperperiods":625001`).text_at("code") == "too_large"
+
+    _ = save_set(ann, "Dense", List.filled(1_000, (1, 1, 1)))
+    expect add_run(ann, 2, `,"ticks":10000000000000`).text_at("code") == "too_large"
+    expect add_run(ann, 3).status() == 404
+    expect ann.get("/runs").int_at("items.size") == 0
+  })
+}
+
+test "a set whose hyperperiod is too long can still be run for some ticks" {
+  with_server(() => {
+    ann = sign_up("ann")
+    saved = save_set(ann, "Primes", [(999_999_937, 1, 5), (999_999_929, 1, 5)])
+    expect saved.json_at("hyperperiod") == "null"
+    expect add_run(ann, 1).text_at("code") == "too_long"
+    expect add_run(ann, 1, `,"ticks":1000000000000`).status() == 201
+  })
+}
+
+test "a run is deleted by itself, or with its task set" {
+  with_server(() => {
+    ann = sign_up("ann")
+    for set_id in 1..=2 {
+      _ = save_set(ann, "Dhall", dhall)
+      for _ in 0..2 { _ = add_run(ann, set_id) }
+    }
+
+    expect ann.delete("/runs/1").status() == 204
+    expect ann.get("/runs?task_set_id=1").int_at("items.size") == 1
+    expect ann.delete("/task-sets/2").status() == 204
+    expect ann.get("/runs").int_at("items.size") == 1 and ann.get("/runs/2").status() == 200
+  })
+}
+
+test "a run that's added while its set is deleted doesn't outlast it" {
+  with_server(() => {
+    ann = sign_up("ann")
+    _ = save_set(ann, "Dhall", dhall)
+    statuses = simulate(only: [], () => tasks.map_index(2, i => {
+      if i == 0 { add_run(ann, 1).status() } else { ann.delete("/task-sets/1").status() }
+    }))
+
+    expect statuses[0] is 201 | 404 and statuses[1] == 204
+    expect ann.get("/runs").int_at("items.size") == 0
+  })
+}
+
 // ## Privacy
+
+// The test below knows a leak by its text, and a run has only numbers.
+test "another member's run seems not to exist" {
+  with_server(() => {
+    (ann, bo) = (sign_up("ann"), sign_up("bo"))
+    _ = save_set(ann, "Dhall", dhall)
+    _ = add_run(ann, 1)
+    for path in ["/runs/1"] {
+      expect ann.get(path).status() == 200
+      expect bo.get(path).status() == 404 and anonymous().get(path).status() == 401
+    }
+
+    expect bo.get("/runs").int_at("items.size") == 0
+    expect add_run(bo, 1).status() == 404 and bo.delete("/runs/1").status() == 404
+  })
+}
 
 fn set_up_member(name: Str) -> Customer {
   member = sign_up(name)
-  for _ in 0..2 { _ = save_set(member, name, dhall) }
+  for _ in 0..2 {
+    _ = add_run(member, save_set(member, name, dhall).int_at("id"))
+  }
+
+  _ = member.get("/runs?after={member.get("/runs?limit=1").text_at("next")}")
   _ = member.get("/task-sets?after={member.get("/task-sets?limit=1").text_at("next")}")
   _ = search_for(member, "task_count > 1", "-utilization")
   Customer { people: [member] }

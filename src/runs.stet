@@ -1,0 +1,111 @@
+// The routes for runs. Only a run's setup is saved, since its schedule follows from that.
+import error
+import json { Json }
+import sql { Row }
+import server/db { Page, Tx }
+import server/http { Created, SignedIn }
+import server/owned
+import server/row
+import server/verbs { Verbs }
+import ./access
+import ./dispatch { ProcessorCount }
+import ./progress { MigrationCost }
+import ./saved_sets
+import ./simulation { Setup }
+import ./task_set { RunTicks }
+
+const max_runs_per_member = 10_000
+
+// A run's size is its jobs times the sum of its tasks and processors. Its time to simulate is
+// roughly in proportion, and is some seconds for the largest.
+const max_size = 100_000_000
+
+pub fn add_routes(edit router: http.Router<Text>) {
+  router.change("POST /task-sets/:id/runs", add)
+  router.read("GET /runs", list)
+  router.query("GET /runs/:id", show)
+  router.change("DELETE /runs/:id", delete)
+}
+
+pub data Run is Json, Row {
+  id: Int,
+  task_set_id: Int,
+  processors: ProcessorCount,
+  migration_cost: MigrationCost,
+  ticks: RunTicks,
+}
+
+type Hyperperiods = Int where it >= 1
+
+// A run lasts one hyperperiod, unless it gives a length in one of these two ways.
+data NewRun is Json {
+  processors: ProcessorCount,
+  migration_cost: MigrationCost,
+  hyperperiods: Hyperperiods? = none,
+  ticks: RunTicks? = none,
+}
+
+fn NewRun.length(self, hyperperiod: RunTicks?) -> RunTicks {
+  if @ticks is some(ticks) {
+    error.check(@hyperperiods is none, "Give hyperperiods or ticks, but not both.")
+    return ticks
+  }
+
+  whole_hyperperiods(@hyperperiods else 1, hyperperiod) else fail error.bad_request(
+    "That's over 10^13 ticks. Ask for fewer hyperperiods, or for a number of ticks.",
+    code: "too_long",
+  )
+}
+
+fn whole_hyperperiods(count: Hyperperiods, hyperperiod: RunTicks?) -> RunTicks? {
+  RunTicks.of(try count.checked_mul(try hyperperiod))
+}
+
+// This divides, since the product may not fit in an Int.
+fn is_within(setup: Setup, size: Int) -> Bool {
+  task_set.job_count(setup.tasks, setup.ticks) <= size / (setup.tasks.size + setup.processors)
+}
+
+fn add(member: SignedIn<Text>, edit tx: Tx, id: Int, new: NewRun) -> Created<Run> {
+  saved = saved_sets.find(edit tx, member.owner(), id)
+  setup = Setup {
+    tasks: saved.tasks.value,
+    processors: new.processors,
+    migration_cost: new.migration_cost,
+    ticks: new.length(saved.hyperperiod),
+  }
+
+  error.check(
+    is_within(setup, max_size),
+    "The run's jobs, times the sum of its tasks and processors, come to over 100 million.",
+    code: "too_large",
+  )
+
+  runs = access.runs(member.owner())
+  if row.required(tx.one<Int>("select count(*) from {runs}")) >= max_runs_per_member {
+    fail error.conflict("You have too many runs. Delete one first.", code: "too_many_runs")
+  }
+
+  Created(row.required(tx.execute_one<Run>("""
+    insert into {runs} (task_set_id, processors, migration_cost, ticks)
+    values ({id}, {setup.processors}, {setup.migration_cost}, {setup.ticks})
+    returning *
+    """)))
+}
+
+data Filter is http.Query { task_set_id: Int? = none }
+
+fn list(member: SignedIn<Text>, filter: Filter, paging: owned.Wanted<100>) -> Page<Run> {
+  var runs = access.runs(member.owner()).read_only()
+  if filter.task_set_id is some(id) { runs = runs.where("task_set_id = {id}") }
+  db.page<Run>(runs, "id", paging.page())
+}
+
+// Someone else's run gets 404, as if it didn't exist.
+fn show(member: SignedIn<Text>, edit tx: Tx, id: Int) -> Run {
+  error.found(tx.find<Run>(access.runs(member.owner()), id))
+}
+
+fn delete(member: SignedIn<Text>, edit tx: Tx, id: Int) {
+  tx.must_change("delete from {access.runs(member.owner())} where id = {id}")
+}
