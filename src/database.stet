@@ -1,6 +1,7 @@
 // The tables.
 import server/db
 import server/idempotency_sql
+import server/jobs_sql
 import server/members
 import server/members_sql
 import server/session_sql
@@ -48,5 +49,7 @@ pub Migrations is db.Schema {
         create index run_by_task_set on run (member_id, task_set_id, id)
         """,
     ),
+    jobs_sql.create_calls_table,
+    db.step("add_run_summary", "alter table run add column summary jsonb"),
   ]
 }

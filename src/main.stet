@@ -15,12 +15,14 @@ import ./database
 import ./runs
 import ./saved_sets
 import ./search
+import ./summaries
 
 fn add_routes(edit router: http.Router<Text>) {
   accounts.add_routes(edit router)
   saved_sets.add_routes(edit router)
   search.add_routes(edit router)
   runs.add_routes(edit router)
+  summaries.add_routes(edit router)
   router.health("/healthz", () => true)
 }
 

@@ -4,7 +4,7 @@ import keys { FakeKeys }
 import tasks
 import server/access_test { Customer }
 import server/db { Schema }
-import server/scenarios { Reply, TestClient, anonymous, as_user, kill, start }
+import server/scenarios { Reply, TestClient, anonymous, as_user, becomes_true, kill, start }
 import server/test_db
 
 with scenarios
@@ -209,6 +209,71 @@ test "a run that's added while its set is deleted doesn't outlast it" {
   })
 }
 
+// ## Summaries
+
+// This is just too large to be summarized at once. Each hyperperiod has 32 jobs. The heavy task
+// misses its first deadline, and its last, where it loses a tie.
+const long: Str = `,"hyperperiods":626`
+
+fn expect_long_summary(member: TestClient, run_id: Int) {
+  expect becomes_true(10m, () => member.get("/runs/{run_id}/summary").status() == 200)
+  totals = member.get("/runs/{run_id}/summary")
+  expect totals.int_at("jobs_finished") == 626 * 32 - 1 and totals.int_at("misses") == 626 * 2
+}
+
+test "a small run has its summary at once" {
+  with_server(() => {
+    ann = sign_up("ann")
+    _ = save_set(ann, "Dhall", dhall)
+    _ = add_run(ann, 1, `,"ticks":12`)
+
+    totals = ann.get("/runs/1/summary")
+    expect totals.int_at("misses") == 1 and totals.int_at("first_miss_tick") == 11
+    expect totals.int_at("work_ticks") == 16 and totals.int_at("idle_ticks") == 8
+    expect totals.int_at("tasks.2.worst_tardiness") == 1
+  })
+}
+
+test "a large run gets its summary in the background, even after a crash" {
+  with_server(() => {
+    ann = sign_up("ann")
+    _ = save_set(ann, "Dhall", dhall)
+    expect add_run(ann, 1, long).status() == 201
+    kill()
+    expect test_db.rows("select id from run where summary is null").size == 1
+    start([])
+    expect_long_summary(ann, 1)
+  })
+}
+
+test "a retry adds one run and one summary, even if a reply is lost" {
+  set_time_limit(120s)
+  with_server(() => {
+    ann = sign_up("ann")
+    _ = save_set(ann, "Dhall", dhall)
+    retrying = ann.with_header("idempotency-key", "k")
+    _ = simulate(only: [:lost_reply], () => add_run(retrying, 1, long))
+    run_id = add_run(retrying, 1, long).int_at("id")
+    expect ann.get("/runs").int_at("items.size") == 1
+    expect_long_summary(ann, run_id)
+  })
+}
+
+test "members' large runs are summarized side by side, and a deleted one is passed over" {
+  with_server(() => {
+    members = [sign_up("ann"), sign_up("bo")]
+    for member in members { _ = save_set(member, "Dhall", dhall) }
+    run_ids = tasks.map_index(2, i => {
+      deleted = add_run(members[i], i + 1, long).int_at("id")
+      expect members[i].delete("/runs/{deleted}").status() == 204
+      add_run(members[i], i + 1, long).int_at("id")
+    })
+
+    for i, member in members { expect_long_summary(member, run_ids[i]) }
+    expect becomes_true(1m, () => test_db.rows("select id from st_jobs").is_empty())
+  })
+}
+
 // ## Privacy
 
 // The test below knows a leak by its text, and a run has only numbers.
@@ -217,7 +282,7 @@ test "another member's run seems not to exist" {
     (ann, bo) = (sign_up("ann"), sign_up("bo"))
     _ = save_set(ann, "Dhall", dhall)
     _ = add_run(ann, 1)
-    for path in ["/runs/1"] {
+    for path in ["/runs/1", "/runs/1/summary"] {
       expect ann.get(path).status() == 200
       expect bo.get(path).status() == 404 and anonymous().get(path).status() == 401
     }

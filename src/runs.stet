@@ -2,6 +2,7 @@
 import error
 import json { Json }
 import sql { Row }
+import server/auth
 import server/db { Page, Tx }
 import server/http { Created, SignedIn }
 import server/owned
@@ -12,6 +13,7 @@ import ./dispatch { ProcessorCount }
 import ./progress { MigrationCost }
 import ./saved_sets
 import ./simulation { Setup }
+import ./summaries
 import ./task_set { RunTicks }
 
 const max_runs_per_member = 10_000
@@ -62,7 +64,7 @@ fn whole_hyperperiods(count: Hyperperiods, hyperperiod: RunTicks?) -> RunTicks? 
 }
 
 // This divides, since the product may not fit in an Int.
-fn is_within(setup: Setup, size: Int) -> Bool {
+pub fn is_within(setup: Setup, size: Int) -> Bool {
   task_set.job_count(setup.tasks, setup.ticks) <= size / (setup.tasks.size + setup.processors)
 }
 
@@ -86,11 +88,24 @@ fn add(member: SignedIn<Text>, edit tx: Tx, id: Int, new: NewRun) -> Created<Run
     fail error.conflict("You have too many runs. Delete one first.", code: "too_many_runs")
   }
 
-  Created(row.required(tx.execute_one<Run>("""
+  run = row.required(tx.execute_one<Run>("""
     insert into {runs} (task_set_id, processors, migration_cost, ticks)
     values ({id}, {setup.processors}, {setup.migration_cost}, {setup.ticks})
     returning *
-    """)))
+    """))
+
+  summaries.begin(member.owner(), edit tx, run.id, setup)
+  Created(run)
+}
+
+pub fn find_setup(edit tx: Tx, member: auth.Owner, id: Int) -> Setup? {
+  run = try tx.find<Run>(access.runs(member), id)
+  Setup {
+    tasks: saved_sets.find(edit tx, member, run.task_set_id).tasks.value,
+    processors: run.processors,
+    migration_cost: run.migration_cost,
+    ticks: run.ticks,
+  }
 }
 
 data Filter is http.Query { task_set_id: Int? = none }

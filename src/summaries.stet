@@ -1,0 +1,86 @@
+// Works out each run's summary, at once if the run is small, and otherwise in the background.
+import error
+import json
+import sql { Row }
+import tasks
+import server/auth
+import server/db { Tx }
+import server/http { SignedIn }
+import server/jobs
+import server/jobs_sql
+import server/verbs { Verbs }
+import ./access
+import ./pacing
+import ./runs
+import ./simulation { Setup }
+import ./summary { Summary }
+
+// A run of this size takes some milliseconds.
+const max_size_at_once = 100_000
+
+const max_waiting_per_member = 100
+
+pub fn add_routes(edit router: http.Router<Text>) {
+  router.query("GET /runs/:id/summary", show)
+  router.background(work)
+}
+
+// Each job holds a run's id.
+data Waiting {}
+
+Waiting is jobs_sql.Queue<auth.Owner> {
+  name = "summaries"
+  Value = Int
+}
+
+// Call this in the transaction that adds the run, so that a crash can't lose its summary.
+pub fn begin(member: auth.Owner, edit tx: Tx, run_id: Int, setup: Setup) {
+  if runs.is_within(setup, max_size_at_once) {
+    return save(member, edit tx, run_id, summary.summarize(setup))
+  }
+
+  if Waiting {}.count_for(edit tx, member) >= max_waiting_per_member {
+    fail error.new(
+      429,
+      "Too many of your runs are waiting for a summary.",
+      code: "too_many_waiting",
+    )
+  }
+
+  Waiting {}.add(edit tx, member, run_id)
+}
+
+// The jobs only compute, so more at once wouldn't finish sooner. There's room for two so that one
+// member's long runs don't keep another's waiting.
+fn work() {
+  options = jobs.Options {
+    give_up: :not_ever,
+    max_concurrent: 2,
+    max_concurrent_per_owner: 1,
+    try_timeout: 1h,
+    limits: tasks.Limits { cpu: :total(10m) },
+  }
+
+  Waiting {}.run(:exact, compute, save, options)
+}
+
+// Returns none if the run has been deleted.
+fn compute(member: auth.Owner, job: jobs.Job<Int>) -> Summary? {
+  setup = try db.snapshot(tx => runs.find_setup(edit tx, member, job.value))
+  var totals = Summary(setup)
+  pacing.each_span(setup, span => totals.add(setup, span))
+  totals
+}
+
+fn save(member: auth.Owner, edit tx: Tx, run_id: Int, computed: Summary?) {
+  totals = computed else return
+  tx.execute("update {access.runs(member)} set summary = {json.AsText(totals)} where id = {run_id}")
+}
+
+data Stored is Row { id: Int, summary: json.AsText<Summary>? }
+
+fn show(member: SignedIn<Text>, edit tx: Tx, id: Int) -> http.Response {
+  stored = error.found(tx.find<Stored>(access.runs(member.owner()), id))
+  totals = stored.summary else return http.json(202, `{"status":"computing"}`)
+  http.json(200, json.encode(totals.value))
+}
