@@ -16,6 +16,7 @@ import ./runs
 import ./saved_sets
 import ./search
 import ./summaries
+import ./timeline_page
 
 fn add_routes(edit router: http.Router<Text>) {
   accounts.add_routes(edit router)
@@ -23,6 +24,7 @@ fn add_routes(edit router: http.Router<Text>) {
   search.add_routes(edit router)
   runs.add_routes(edit router)
   summaries.add_routes(edit router)
+  timeline_page.add_routes(edit router)
   router.health("/healthz", () => true)
 }
 

@@ -274,6 +274,60 @@ test "members' large runs are summarized side by side, and a deleted one is pass
   })
 }
 
+// ## Timelines
+
+// Returns the text of each of the timeline's rows, with a bar after each cell.
+fn timeline_rows(page: Reply) -> List<Text> {
+  page.body.lines()
+    .filter(line => line.starts_with("<tr") and line.ends_with("</td></tr>"))
+    .map(line => {
+      line.replace("</td>", "|").split('<').map(part => copy (part.cut('>').1 else "")).join("")
+    })
+}
+
+// On two processors, task 3's first job is preempted on P1 at tick 4, and resumes on P2 at tick 5.
+const migrating: [(Int, Int, Int)] = [(4, 2, 2), (20, 5, 6), (20, 4, 8)]
+
+test "a timeline shows each processor's job, a migration and its cost, and a miss" {
+  with_server(() => {
+    ann = sign_up("ann")
+    _ = save_set(ann, "<b>Moving</b>", migrating)
+    _ = add_run(ann, 1, `,"ticks":12`, cost: 2)
+
+    page = ann.get("/runs/1/timeline")
+    expect page.header("content-type").starts_with("text/html")
+    expect timeline_rows(page) == [
+      "0|2|T1.1|T2.1|||",
+      "2|4|T3.1|T2.1|||",
+      "4|5|T1.2|T2.1|||",
+      "5|6|T1.2|T3.1 migrating|T3.1 from P1 to P2||",
+      "6|7|idle|T3.1 migrating|||",
+      "7|8|idle|T3.1||T3.1 missed at tick 8, 1 left|",
+      "8|9|T1.3|T3.1 late|||",
+      "9|10|T1.3|idle|||",
+      "10|12|idle|idle|||",
+    ]
+
+    expect page.body.count("<tr class='miss'>") == 1 and page.contains("<tr class='miss'><td>7<")
+    expect page.body.ends_with("End of the timeline at tick 12, with 1 deadline miss.</p>")
+    expect page.body.contains("&lt;b&gt;Moving") and not page.body.contains("<b>Moving")
+  })
+}
+
+test "a timeline can be cut down to some of its ticks" {
+  with_server(() => {
+    ann = sign_up("ann")
+    _ = save_set(ann, "Moving", migrating)
+    _ = add_run(ann, 1, cost: 2)
+    expect timeline_rows(ann.get("/runs/1/timeline?from=3&until=5"))
+      == ["3|4|T3.1|T2.1|||", "4|5|T1.2|T2.1|||"]
+    expect ann.get("/runs/1/timeline?from=&until=").contains("End of the timeline at tick 20,")
+    for window in ["from=20", "from=5&until=5", "until=21", "from=-1"] {
+      expect ann.get("/runs/1/timeline?{window}").status() == 400
+    }
+  })
+}
+
 // ## Privacy
 
 // The test below knows a leak by its text, and a run has only numbers.
@@ -282,7 +336,7 @@ test "another member's run seems not to exist" {
     (ann, bo) = (sign_up("ann"), sign_up("bo"))
     _ = save_set(ann, "Dhall", dhall)
     _ = add_run(ann, 1)
-    for path in ["/runs/1", "/runs/1/summary"] {
+    for path in ["/runs/1", "/runs/1/summary", "/runs/1/timeline"] {
       expect ann.get(path).status() == 200
       expect bo.get(path).status() == 404 and anonymous().get(path).status() == 401
     }

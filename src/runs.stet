@@ -98,14 +98,19 @@ fn add(member: SignedIn<Text>, edit tx: Tx, id: Int, new: NewRun) -> Created<Run
   Created(run)
 }
 
-pub fn find_setup(edit tx: Tx, member: auth.Owner, id: Int) -> Setup? {
+pub data Opened { set_name: Text, setup: Setup }
+
+pub fn open(edit tx: Tx, member: auth.Owner, id: Int) -> Opened? {
   run = try tx.find<Run>(access.runs(member), id)
-  Setup {
-    tasks: saved_sets.find(edit tx, member, run.task_set_id).tasks.value,
+  saved = saved_sets.find(edit tx, member, run.task_set_id)
+  setup = Setup {
+    tasks: saved.tasks.value,
     processors: run.processors,
     migration_cost: run.migration_cost,
     ticks: run.ticks,
   }
+
+  Opened { set_name: saved.name, setup }
 }
 
 data Filter is http.Query { task_set_id: Int? = none }

@@ -66,9 +66,9 @@ fn work() {
 
 // Returns none if the run has been deleted.
 fn compute(member: auth.Owner, job: jobs.Job<Int>) -> Summary? {
-  setup = try db.snapshot(tx => runs.find_setup(edit tx, member, job.value))
-  var totals = Summary(setup)
-  pacing.each_span(setup, span => totals.add(setup, span))
+  run = try db.snapshot(tx => runs.open(edit tx, member, job.value))
+  var totals = Summary(run.setup)
+  pacing.each_span(run.setup, span => totals.add(run.setup, span))
   totals
 }
 
