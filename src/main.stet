@@ -12,6 +12,7 @@ import server/session
 import server/session_sql
 import ./accounts
 import ./database
+import ./miss_sheet
 import ./runs
 import ./saved_sets
 import ./search
@@ -25,6 +26,7 @@ fn add_routes(edit router: http.Router<Text>) {
   runs.add_routes(edit router)
   summaries.add_routes(edit router)
   timeline_page.add_routes(edit router)
+  miss_sheet.add_routes(edit router)
   router.health("/healthz", () => true)
 }
 

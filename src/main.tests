@@ -328,6 +328,46 @@ test "a timeline can be cut down to some of its ticks" {
   })
 }
 
+// ## Lists of misses
+
+const sheet_header: Str = "tick,task,job,released_at,work_left\r\n"
+
+test "each miss is one row of the sheet, up to the run's last tick" {
+  with_server(() => {
+    ann = sign_up("ann")
+    _ = save_set(ann, "Dhall", dhall)
+    _ = add_run(ann, 1)
+    _ = add_run(ann, 1, processors: 3)
+
+    sheet = ann.get("/runs/1/misses.csv")
+    expect sheet.header("content-type").starts_with("text/csv")
+    expect sheet.header("content-disposition").contains("run-1-misses.csv")
+    expect sheet.body == "{sheet_header}11,3,1,0,1\r\n110,3,10,99,1\r\n"
+    expect ann.get("/runs/2/misses.csv").body == sheet_header
+  })
+}
+
+test "a run's timeline, sheet and summary have the same misses and migrations" {
+  with_server(() => {
+    ann = sign_up("ann")
+    _ = save_set(ann, "Moving", migrating)
+    _ = add_run(ann, 1, `,"hyperperiods":1200`, cost: 2)
+    expect becomes_true(1m, () => ann.get("/runs/1/summary").status() == 200)
+    replies = tasks.map_index(3, i => ann.get("/runs/1/{["timeline", "misses.csv", "summary"][i]}"))
+    (page, sheet, totals) = (replies[0], replies[1], replies[2])
+
+    in_sheet = sheet.body.lines()[1..].map(line => {
+      [tick, task, job, _, left] = line.split(',').list() else panic("a row has five cells")
+      "T{task}.{job} missed at tick {tick}, {left} left"
+    })
+
+    on_page = page.body.split_text("<div>").map(part => copy part.cut('<').0)
+    expect on_page.filter(event => event.contains(" missed ")) == in_sheet
+    expect in_sheet.size == totals.int_at("misses") and in_sheet.size == 1_200
+    expect on_page.count(event => event.contains(" from P")) == totals.int_at("migrations")
+  })
+}
+
 // ## Privacy
 
 // The test below knows a leak by its text, and a run has only numbers.
@@ -336,7 +376,7 @@ test "another member's run seems not to exist" {
     (ann, bo) = (sign_up("ann"), sign_up("bo"))
     _ = save_set(ann, "Dhall", dhall)
     _ = add_run(ann, 1)
-    for path in ["/runs/1", "/runs/1/summary", "/runs/1/timeline"] {
+    for path in ["/runs/1", "/runs/1/summary", "/runs/1/timeline", "/runs/1/misses.csv"] {
       expect ann.get(path).status() == 200
       expect bo.get(path).status() == 404 and anonymous().get(path).status() == 401
     }

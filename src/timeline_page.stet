@@ -51,7 +51,8 @@ fn top(id: Int, run: Opened, first_tick: Int, until: Int) -> Html {
   """
     {layout.top("Run {id} of {run.set_name}")}
     <p>{setup.ticks.with_noun("tick", "ticks")} on {setup.processors.with_noun("processor", "processors")},
-    with a migration cost of {setup.migration_cost.with_noun("tick", "ticks")}.</p>
+    with a migration cost of {setup.migration_cost.with_noun("tick", "ticks")}.
+    <a href="/runs/{id}/misses.csv">Download its misses</a></p>
     {task_table(setup)}
     <form>
     <label>From tick <input name="from" type="number" min="0" value="{first_tick}"></label>
