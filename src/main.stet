@@ -12,6 +12,8 @@ import server/session
 import server/session_sql
 import ./accounts
 import ./database
+import ./home
+import ./layout
 import ./miss_sheet
 import ./runs
 import ./saved_sets
@@ -21,6 +23,7 @@ import ./timeline_page
 
 fn add_routes(edit router: http.Router<Text>) {
   accounts.add_routes(edit router)
+  home.add_routes(edit router)
   saved_sets.add_routes(edit router)
   search.add_routes(edit router)
   runs.add_routes(edit router)
@@ -52,7 +55,7 @@ fn main() {
         port,
         http_config,
         request => members_sql.identify_caller(request, database.accounts),
-        http.json_errors,
+        layout.error_response,
         add_routes,
       )
     }
