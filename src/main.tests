@@ -1,6 +1,7 @@
 // These tests run the real server beside an empty database, on a simulated network and clock.
 import json
 import keys { FakeKeys }
+import sql
 import tasks
 import server/access_test { Customer }
 import server/db { Schema }
@@ -401,6 +402,48 @@ test "a run's timeline, sheet and summary have the same misses and migrations" {
     expect on_page.filter(event => event.contains(" missed ")) == in_sheet
     expect in_sheet.size == totals.int_at("misses") and in_sheet.size == 1_200
     expect on_page.count(event => event.contains(" from P")) == totals.int_at("migrations")
+  })
+}
+
+// ## Quotas
+
+// Saving a set named Filler then leaves its member with 9,999 sets and as many runs.
+const create_filler: Sql = """
+  create function fill() returns trigger language plpgsql as $$ begin
+    insert into task_set (member_id, name, task_count, utilization, tasks)
+    select new.member_id, 'Copy', new.task_count, new.utilization, new.tasks
+    from generate_series(1, 9998);
+    insert into run (member_id, task_set_id, processors, migration_cost, ticks)
+    select member_id, id, 1, 0, 1 from task_set;
+    return null;
+  end $$;
+  create trigger filler after insert on task_set
+  for each row when (new.name = 'Filler') execute function fill()
+  """
+
+test "when two requests want a member's last place for a set or a run, only one gets it" {
+  test_db.run(main, database.Migrations.steps, inserts: [create_filler], () => {
+    ann = sign_up("ann")
+    _ = save_set(ann, "Filler", dhall)
+    expect tasks.map_index(2, _ => save_set(ann, "Last", dhall).status()).sorted() == [201, 409]
+    expect tasks.map_index(2, _ => add_run(ann, 1).status()).sorted() == [201, 409]
+    expect save_set(sign_up("bo"), "First", dhall).status() == 201
+  })
+}
+
+// No summary of a large run can then be saved, so they pile up.
+const refuse_summaries: Sql = "alter table run add check (summary is null or ticks < 1000)"
+
+test "a member can only have so many summaries waiting" {
+  set_time_limit(120s)
+  test_db.run(main, database.Migrations.steps, inserts: [refuse_summaries], () => {
+    ann = sign_up("ann")
+    _ = save_set(ann, "Dhall", dhall)
+    for _ in 0..100 { expect add_run(ann, 1, long).status() == 201 }
+    expect ann.get("/runs/1/summary").status() == 202
+    expect add_run(ann, 1, long).text_at("code") == "too_many_waiting"
+    expect test_db.rows("select id from run").size == 100
+    expect add_run(ann, 1).status() == 201
   })
 }
 
