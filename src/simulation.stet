@@ -42,6 +42,16 @@ pub type Simulation {
   claim every task in @tasks { task.now == @now }
 
 pub fn Simulation.new(setup: Setup) -> Simulation {
+  claim result.now == 0 and result.ticks == setup.ticks and result.tasks.size == setup.tasks.size
+  claim result.processors == setup.processors and result.migration_cost == setup.migration_cost
+  claim every i, task in result.tasks {
+    task.task == setup.tasks[i]
+      and task.job == 1
+      and task.work_left == setup.tasks[i].execution_time
+      and task.owed == 0
+      and task.last_processor is none
+  }
+
   Simulation {
     tasks: setup.tasks.map(task => Progress(task)),
     processors: setup.processors,
@@ -63,6 +73,11 @@ fn Simulation.step(edit self) -> Span {
 
   // Each span begins where the last ended, so every tick is in just one.
   claim result.start == old @now < @now == result.end and @now <= @ticks
+
+  // The setup stays as it was.
+  claim @processors == old @processors
+    and @migration_cost == old @migration_cost
+    and @ticks == old @ticks
   claim @tasks.size == (old @tasks).size
     and every i, task in @tasks { task.task == (old @tasks)[i].task }
 
