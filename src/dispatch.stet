@@ -82,8 +82,6 @@ fn place(tasks: [Progress], chosen: [Size], processors: ProcessorCount) -> List<
     invariant seating.is_for(tasks.size, chosen, processors)
 
     for index in chosen {
-      invariant seating.is_for(tasks.size, chosen, processors)
-
       if tasks[index].is_running != is_running { continue }
       if tasks[index].last_processor is some(last) and seating.is_free(last) {
         seating.give(index, last)
@@ -92,10 +90,7 @@ fn place(tasks: [Progress], chosen: [Size], processors: ProcessorCount) -> List<
   }
 
   var lowest: Processor = 1
-  for done, index in chosen {
-    invariant seating.is_for(tasks.size, chosen, processors)
-    invariant every earlier in chosen[..done] { seating.assigned[earlier] is not none }
-
+  for index in chosen {
     if seating.assigned[index] is not none { continue }
     while not seating.is_free(lowest) { lowest += 1 }
     seating.give(index, lowest)

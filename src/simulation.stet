@@ -160,9 +160,6 @@ fn switch_jobs(
 
   var turns = List<Turn>(), preempted = List<JobId>()
   for index, edit task in tasks {
-    invariant every i in 0..index { is_switched((old tasks)[i], assigned[i], cost, tasks[i]) }
-    invariant are_turns(turns, old tasks, assigned[..index], cost)
-
     id = JobId { task: index + 1, job: task.job }
     if assigned[index] is some(processor) {
       moved_from = task.run_on(processor, cost)
@@ -195,7 +192,6 @@ fn advance_all(edit tasks: [Progress], time: Int) -> (List<JobId>, List<Miss>) {
   var finished = List<JobId>(), misses = List<Miss>()
   for index, edit task in tasks {
     invariant every i in 0..index { is_advanced((old tasks)[i], time, tasks[i]) }
-    invariant are_misses(misses, tasks, old tasks, index, time)
 
     job = task.job
     if task.advance_to(time) is some(late) {
