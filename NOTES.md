@@ -23,3 +23,10 @@ The spec leaves these open. Each says what the lab does today.
 - A job that finishes exactly at its deadline is on time.
 - A job's first start is never a migration, wherever the task's last job ran.
 - A deadline at the very end of a run is judged, and a later one isn't.
+- A timeline that's cut down by `from` and `until` has the misses after `from`, up to and including `until`. So neighboring parts never repeat one.
+- A task's worst response time and tardiness count only its jobs that finished during the run.
+- Utilization is summed exactly, and then rounded up to six places. Searches use that figure.
+- A set's hyperperiod is null if it's over 10^13 ticks. Such a set can still be run for a number of `ticks`.
+- A saved set or run can't be edited.
+- A run whose size is up to 100,000 has its summary as soon as it's added.
+- A member can have 10,000 task sets and 10,000 runs, and past those gets 409. They can have 100 summaries waiting, and each server sends them 4 timelines or downloads at once. Past those they get 429.
