@@ -7,6 +7,10 @@ import server/access_test { Customer }
 import server/db { Schema }
 import server/scenarios { Reply, TestClient, anonymous, as_user, becomes_true, kill, start }
 import server/test_db
+import ./model { SmallRun }
+import ./simulation { Setup }
+import ./summary { Summary }
+import ./timeline { Row }
 
 with scenarios
 
@@ -402,6 +406,106 @@ test "a run's timeline, sheet and summary have the same misses and migrations" {
     expect on_page.filter(event => event.contains(" missed ")) == in_sheet
     expect in_sheet.size == totals.int_at("misses") and in_sheet.size == 1_200
     expect on_page.count(event => event.contains(" from P")) == totals.int_at("migrations")
+  })
+}
+
+test "jobs that miss at the same tick are each shown and counted, with their own work left" {
+  with_server(() => {
+    ann = sign_up("ann")
+    _ = save_set(ann, "Swamped", List.filled(3, (4, 4, 4)))
+    _ = add_run(ann, 1, `,"ticks":9`, processors: 1)
+
+    page = ann.get("/runs/1/timeline")
+    expect timeline_rows(page) == [
+      "0|4|T1.1||T2.1 missed at tick 4, 4 leftT3.1 missed at tick 4, 4 left|",
+      "4|8|T2.1 late||T1.2 missed at tick 8, 4 leftT2.2 missed at tick 8, 4 left"
+        + "T3.2 missed at tick 8, 4 left|",
+      "8|9|T3.1 late|||",
+    ]
+
+    expect page.body.ends_with("End of the timeline at tick 9, with 5 deadline misses.</p>")
+    expect ann.get("/runs/1/misses.csv").body.lines()[1..]
+      == ["4,2,1,0,4", "4,3,1,0,4", "8,1,2,4,4", "8,2,2,4,4", "8,3,2,4,4"]
+    expect ann.get("/runs/1/summary").int_at("misses") == 5
+  })
+}
+
+// ## What's sent, against the model
+
+// Saves the set and its run, and returns the run's path.
+fn add_run_of(member: TestClient, setup: Setup, name: Str = "Modeled") -> Text {
+  rows: List<(Int, Int, Int)> =
+    setup.tasks.map(task => (task.period, task.execution_time, task.deadline))
+  set_id = save_set(member, name, rows).int_at("id")
+  length = ",\"ticks\":{setup.ticks}"
+  "/runs/{add_run(member, set_id, length, setup.processors, setup.migration_cost).int_at("id")}"
+}
+
+// Returns what `timeline_rows` should make of a row.
+fn text_of(setup: Setup, row: Row) -> Text {
+  var cells = List.filled<Text>(setup.processors, "idle"), migrations = "", misses = ""
+  for turn in row.turns {
+    (job, task) = ("T{turn.id.task}.{turn.id.job}", setup.tasks[turn.id.task - 1])
+    is_late = row.start >= (turn.id.job - 1) * task.period + task.deadline
+    cells[turn.processor - 1] = job
+    if turn.is_paying { cells[turn.processor - 1].add(" migrating") }
+    if is_late { cells[turn.processor - 1].add(" late") }
+    if turn.moved_from is some(left) { migrations.add("{job} from P{left} to P{turn.processor}") }
+  }
+
+  for miss in row.misses {
+    misses.add("T{miss.id.task}.{miss.id.job} missed at tick {miss.tick}, {miss.work_left} left")
+  }
+
+  "{row.start}|{row.end}|{cells.join("|")}|{migrations}|{misses}|"
+}
+
+fn expect_timeline(page: Reply, setup: Setup, from: Int, until: Int) {
+  rows = model.rows_of(Setup { ..setup, ticks: until }, from)
+  expect timeline_rows(page) == rows.map(row => text_of(setup, row))
+  expect page.body.split_text("<tr class='miss'><td>")
+      .list()[1..]
+      .map(row => row.cut('<').0.to_int())
+    == rows.filter(row => not row.misses.is_empty()).map(row => some(row.start))
+
+  // These come from the whole run, so the parts of a timeline have each of its misses once.
+  misses = model.history_of(setup).misses.count(miss => from < miss.tick <= until)
+  expect page.body.count(" missed at tick ") == misses
+  expect page.body.contains("End of the timeline at tick {until}, with {misses} deadline miss")
+}
+
+// Checks the run's sheet, summary and timeline, and then the timeline's two parts around `cut`.
+fn expect_same_as_model(member: TestClient, run: Str, setup: Setup, cut: Int = 0) {
+  lines: List<Text> = model.history_of(setup).misses.map(miss => {
+    released_at = miss.tick - setup.tasks[miss.id.task - 1].deadline
+    "{miss.tick},{miss.id.task},{miss.id.job},{released_at},{miss.work_left}\r\n"
+  })
+
+  expect member.get("{run}/misses.csv").body == "{sheet_header}{lines.join("")}"
+  expect json.decode<Summary>(member.get("{run}/summary").body) == model.summary_of(setup)
+  expect_timeline(member.get("{run}/timeline"), setup, 0, setup.ticks)
+  if cut == 0 { return }
+  expect_timeline(member.get("{run}/timeline?until={cut}"), setup, 0, cut)
+  expect_timeline(member.get("{run}/timeline?from={cut}"), setup, cut, setup.ticks)
+}
+
+test "a run's timeline, sheet and summary are the model's" (run: SmallRun, cut: u8) {
+  with_server(() => {
+    (ann, setup) = (sign_up("ann"), run.setup())
+    expect_same_as_model(ann, add_run_of(ann, setup), setup, Int(cut) % setup.ticks)
+  })
+}
+
+test "so are those of sets whose jobs often migrate" {
+  with_server(() => {
+    ann = sign_up("ann")
+    setups = copy model.busy_runs().first_items(25)
+    runs = setups.map(setup => add_run_of(ann, setup))
+    for i, setup in setups { expect_same_as_model(ann, runs[i], setup, 5 * i) }
+
+    rows = setups.flat_map(setup => model.rows_of(setup, 0))
+    expect rows.count(row => row.misses.size > 1) > 10
+    expect rows.any(row => row.turns.count(turn => turn.moved_from is not none) > 1)
   })
 }
 

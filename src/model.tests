@@ -2,7 +2,9 @@
 // job and goes through every tick, and calls none of the program's code.
 import random
 import ./simulation { JobId, Miss, Setup, Turn }
+import ./summary { Summary, TaskSummary }
 import ./task_set { Task }
+import ./timeline { Row }
 
 // ## Small runs, to generate
 
@@ -146,4 +148,60 @@ fn processors_for(jobs: [Job], chosen: [Int], tick: Int) -> Map<Int, Int> {
   }
 
   on
+}
+
+// ## What a user should be shown
+
+// Goes through the model's ticks, and begins a row after each miss or change.
+pub fn rows_of(setup: Setup, first_tick: Int) -> List<Row> {
+  history = history_of(setup)
+  var rows = List<Row>()
+  for tick in first_tick..setup.ticks {
+    turns = history.ticks[tick]
+    if tick == first_tick
+        or history.misses.any(miss => miss.tick == tick)
+        or shown(history.ticks[tick - 1]) != shown(turns) {
+      rows.push(Row { start: tick, end: tick, turns, misses: [] })
+    }
+
+    edit row = rows[rows.size - 1]
+    row.end += 1
+    row.misses = history.misses.filter(miss => miss.tick == tick + 1)
+  }
+
+  rows
+}
+
+fn shown(turns: [Turn]) -> List<(Int, Int, Int, Bool)> {
+  turns.map(turn => (turn.id.task, turn.id.job, turn.processor, turn.is_paying))
+}
+
+pub fn summary_of(setup: Setup) -> Summary {
+  history = history_of(setup)
+  Summary {
+    jobs_released: history.jobs.size,
+    jobs_finished: history.jobs.count(job => job.work_left == 0),
+    misses: history.misses.size,
+    first_miss_tick: history.misses.map(miss => miss.tick).min(),
+    preemptions: history.jobs.sum(job => job.preemptions),
+    migrations: history.jobs.sum(job => job.migrations),
+    work_ticks: history.ticks.sum(turns => turns.count(turn => not turn.is_paying)),
+    migration_ticks: history.ticks.sum(turns => turns.count(turn => turn.is_paying)),
+    idle_ticks: history.ticks.sum(turns => setup.processors - turns.size),
+    tasks: List.filled_by(setup.tasks.size, index => summary_of_task(index + 1, history)),
+  }
+}
+
+fn summary_of_task(task: Int, history: History) -> TaskSummary {
+  jobs = history.jobs.filter(job => job.id.task == task)
+  TaskSummary {
+    task,
+    jobs_released: jobs.size,
+    jobs_finished: jobs.count(job => job.work_left == 0),
+    misses: history.misses.count(miss => miss.id.task == task),
+    preemptions: jobs.sum(job => job.preemptions),
+    migrations: jobs.sum(job => job.migrations),
+    worst_response_time: jobs.filter_map(job => (try job.finished_at) - job.release).max(),
+    worst_tardiness: jobs.filter_map(job => max((try job.finished_at) - job.deadline, 0)).max(),
+  }
 }
