@@ -8,6 +8,7 @@ The spec leaves these open. Each says what the lab does today.
 - **What if a job is preempted while it pays for a migration?** It still owes the rest. If it then moves again, it owes another whole cost on top.
 - **Which processor does a job get?** A running job keeps its own. Then, in order of deadline, a job that resumes gets the one that it last ran on, if that's free. The others get the lowest-numbered free ones, in order of deadline.
 - **Who may see a task set?** Only the member who saved it. Anyone who can reach the server may join.
+- **May ids show how busy the lab is?** They do. Sets and runs are numbered in one sequence for all members, so a gap in my ids tells me how many others were added, though not whose or what.
 
 ## Rules that must always hold
 1. At every tick, the running jobs are the ready jobs with the earliest deadlines, and a tie goes to the lower task id. No processor idles while a ready job waits.

@@ -7,6 +7,7 @@ import server/access_test { Customer }
 import server/db { Schema }
 import server/scenarios { Reply, TestClient, anonymous, as_user, becomes_true, kill, start }
 import server/test_db
+import server/two_worlds
 import ./model { SmallRun }
 import ./simulation { Setup }
 import ./summary { Summary }
@@ -553,13 +554,14 @@ test "a member can only have so many summaries waiting" {
 
 // ## Privacy
 
-// The test below knows a leak by its text, and a run has only numbers.
+const run_routes: List<Text> = ["", "/summary", "/timeline", "/misses.csv"]
+
 test "another member's run seems not to exist" {
   with_server(() => {
     (ann, bo) = (sign_up("ann"), sign_up("bo"))
     _ = save_set(ann, "Dhall", dhall)
     _ = add_run(ann, 1)
-    for path in ["/runs/1", "/runs/1/summary", "/runs/1/timeline", "/runs/1/misses.csv"] {
+    for path in run_routes.map(route => "/runs/1{route}") {
       expect ann.get(path).status() == 200
       expect bo.get(path).status() == 404 and anonymous().get(path).status() == 401
     }
@@ -569,10 +571,71 @@ test "another member's run seems not to exist" {
   })
 }
 
+test "members who use their runs at the same time each reach just their own" {
+  with_server(() => {
+    members = [sign_up("ann"), sign_up("bo"), sign_up("cy")]
+    setups = copy model.busy_runs().first_items(6)  // Each member has every third one.
+    runs = tasks.map_index(6, i => add_run_of(members[i % 3], setups[i]))
+
+    _ = tasks.map_index(3, who => {
+      for i, run in runs {
+        if i % 3 == who {
+          expect_same_as_model(members[who], run, setups[i])
+          continue
+        }
+
+        for route in run_routes {
+          refusal = members[who].get("{run}{route}")
+          expect refusal.status() == 404
+          expect refusal.body == members[who].get("/runs/999{route}").body
+        }
+
+        expect members[who].delete(run).status() == 404
+      }
+    })
+
+    for i, run in runs { expect_same_as_model(members[i % 3], run, setups[i]) }
+  })
+}
+
+// Ids count everyone's sets and runs (see NOTES.md), so Ann uses up as many in both worlds.
+test "a member with runs of their own can't tell what another has" {
+  set_time_limit(5m)
+  two_worlds.run(with_server, worlds => {
+    (ann, bo) = (sign_up("ann"), sign_up("bo"))
+    _ = add_run(bo, save_set(bo, "Dhall", dhall).int_at("id"))
+    _ = worlds.secretly_either(
+      owner: ann,
+      outsiders: [bo, anonymous()],
+      () => add_run(ann, save_set(ann, "Moving", migrating).int_at("id"), cost: 2),
+      () => {
+        set_id = save_set(ann, "Deleted", dhall).int_at("id")
+        run = add_run(ann, set_id)
+        expect ann.delete("/task-sets/{set_id}").status() == 204
+        run
+      },
+    )
+
+    _ = add_run(bo, 1, processors: 1)
+    worlds.also_get([
+      "/?limit=1",
+      "/runs?limit=1",
+      "/runs?task_set_id=2",
+      "/runs/2/timeline?until=21",  // Ann's run has 20 ticks.
+      "/task-sets?limit=1&sort=utilization",
+      "/task-sets?filter={"name = 'Moving' or id = 2".percent_encode()}",
+    ])
+  })
+}
+
 fn set_up_member(name: Str) -> Customer {
   member = sign_up(name)
+
+  // A run has only numbers, so each member's are different.
+  scale = if name == access_test.names[0] { 7_654_321 } else { 8_912_347 }
+  scaled = dhall.map(((period, time, deadline)) => (period * scale, time * scale, deadline * scale))
   for _ in 0..2 {
-    _ = add_run(member, save_set(member, name, dhall).int_at("id"))
+    _ = add_run(member, save_set(member, name, scaled).int_at("id"))
   }
 
   _ = member.get("/runs?after={member.get("/runs?limit=1").text_at("next")}")
