@@ -85,6 +85,10 @@ pub spec fn Progress.next_event_time(self) -> Int {
   }
 }
 
+pub spec fn Progress.work_left_of(self, job: Int) -> Int {
+  if job < @job { 0 } else if job == @job { @work_left } else { @task.execution_time }
+}
+
 // A job whose deadline has just passed, and the work that it still had to do.
 pub data LateJob { job: Int, work_left: Ticks }
 
@@ -113,7 +117,12 @@ pub fn Progress.advance_to(edit self, time: Int) -> LateJob? {
       == (job >= @job and old @now < due(@task, job) <= time)
   }
 
-  claim if result is some(late) { due(@task, late.job) == time }
+  claim if result is some(late) {
+    due(@task, late.job) == time and late.work_left == @work_left_of(late.job)
+  }
+
+  // No deadline of a job that was unfinished is passed over, even if the job finishes at `time`.
+  claim every job: Int { job < old @job or not (old @now < due(@task, job) < time) }
 
   if @is_running and @owed > 0 {
     @owed -= time - @now

@@ -2,7 +2,7 @@
 // number of jobs and not of ticks, and its memory on neither.
 part simulation_terms
 
-import ./dispatch { ProcessorCount, outranks }
+import ./dispatch { ProcessorCount, has_prior_right, outranks }
 import ./progress { MigrationCost, Processor, Progress, due }
 import ./task_set { RunTicks, Tasks, Ticks }
 
@@ -50,6 +50,7 @@ pub fn Simulation.new(setup: Setup) -> Simulation {
       and task.work_left == setup.tasks[i].execution_time
       and task.owed == 0
       and task.last_processor is none
+      and not task.is_running
   }
 
   Simulation {
@@ -117,8 +118,12 @@ fn Simulation.step(edit self) -> Span {
   }
 
   claim every i, task in @tasks {
-    has_turn(result.turns, i) or is_same_job((old @tasks)[i], task)
+    has_turn(result.turns, i) or (is_same_job((old @tasks)[i], task) and not task.is_running)
   }
+
+  // A job only moves if its last processor stays with one that has a prior right to it, and one
+  // that doesn't stay gets the lowest that's left.
+  claim every turn in result.turns { is_placed(old @tasks, result.turns, turn) }
 
   // A job is reported, once, exactly if its deadline passes in this span and it's then unfinished.
   claim every i, task in @tasks {
@@ -136,7 +141,11 @@ fn Simulation.step(edit self) -> Span {
     1 <= miss.id.task <= @tasks.size
       and miss.tick == result.end
       and miss.tick == due(@tasks[miss.id.task - 1].task, miss.id.job)
+      and miss.work_left == @tasks[miss.id.task - 1].work_left_of(miss.id.job)
   }
+
+  // A span ends at any unfinished job's deadline, so a job can't finish late unnoticed.
+  claim every task in old @tasks { has_no_deadline_before(task, result.end) }
 
   start = @now
   assigned = dispatch.assign(@tasks, @processors)

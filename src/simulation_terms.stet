@@ -28,6 +28,7 @@ spec fn is_charged(before: Progress, turn: Turn, cost: Int, length: Int, after: 
   turn.moved_from == (if has_moved { before.last_processor } else { none })
     and turn.is_paying == (owed > 0)
     and after.owed == owed - (length - work)
+    and after.is_running == (after.job == before.job)
     and if work == before.work_left {
       after.job == before.job + 1
         and after.work_left == before.task.execution_time
@@ -37,6 +38,36 @@ spec fn is_charged(before: Progress, turn: Turn, cost: Int, length: Int, after: 
         and after.work_left == before.work_left - work
         and after.last_processor == turn.processor
     }
+}
+
+spec fn has_stayed(before: [Progress], turn: Turn) -> Bool {
+  1 <= turn.id.task <= before.size and before[turn.id.task - 1].last_processor == turn.processor
+}
+
+spec fn is_placed(before: [Progress], turns: [Turn], turn: Turn) -> Bool {
+  index = turn.id.task - 1
+  if has_stayed(before, turn) { return true }
+  0 <= index < before.size
+    and (if before[index].last_processor is some(last) {
+      any other in turns {
+        other.processor == last
+          and has_stayed(before, other)
+          and has_prior_right(before, other.id.task - 1, index)
+      }
+    })
+    and every lower in 1..turn.processor {
+      any other in turns {
+        other.processor == lower
+          and 1 <= other.id.task <= before.size
+          and (has_stayed(before, other) or outranks(before, other.id.task - 1, index))
+      }
+    }
+}
+
+spec fn has_no_deadline_before(task: Progress, time: Int) -> Bool {
+  every job: Int {
+    job < task.job or not (task.now < due(task.task, job) < time)
+  }
 }
 
 // ## What the helpers of `step` promise it
@@ -84,6 +115,8 @@ spec fn is_advanced(before: Progress, time: Int, after: Progress) -> Bool {
   after.task == before.task
     and after.now == time
     and after.owed == before.owed - paid
+    and after.is_running == (before.is_running and after.job == before.job)
+    and has_no_deadline_before(before, time)
     and if work == before.work_left {
       after.job == before.job + 1
         and after.work_left == before.task.execution_time
@@ -110,6 +143,7 @@ spec fn are_misses(
       1 <= miss.id.task <= count
         and miss.tick == time
         and miss.id.job >= after[miss.id.task - 1].job
+        and miss.work_left == after[miss.id.task - 1].work_left_of(miss.id.job)
         and time == due(before[miss.id.task - 1].task, miss.id.job)
     })
     and every i in 0..count {
