@@ -4,6 +4,7 @@ part simulation_terms
 
 import ./dispatch { ProcessorCount, has_prior_right, outranks }
 import ./progress { MigrationCost, Processor, Progress, due }
+import ./schedule
 import ./task_set { RunTicks, Tasks, Ticks }
 
 // All that a schedule depends on.
@@ -32,7 +33,58 @@ pub data Span {
   misses: List<Miss>,
 }
 
+// Only claims can read `setup` and `spans`, which is all that `next` has returned. They take no
+// memory.
 pub type Simulation {
+  machine: Machine,
+  pub readonly setup: ProofOnly<Setup>,
+  pub readonly spans: ProofOnly<List<Span>> = proof_only([]),
+}
+  claim schedule.is_schedule(@setup, @spans)
+  claim @machine.is_after(@setup, @spans)
+
+pub fn Simulation.new(setup: Setup) -> Simulation {
+  claim result.setup == setup and result.spans.is_empty()
+
+  machine = Machine {
+    tasks: setup.tasks.map(task => Progress(task)),
+    processors: setup.processors,
+    migration_cost: setup.migration_cost,
+    ticks: setup.ticks,
+  }
+
+  Simulation { machine, setup: proof_only(setup) }
+}
+
+pub Simulation is Iterator {
+  fn next(edit self) -> Span? {
+    claim @setup == old @setup
+    claim (result is none) == (schedule.end_of(old @spans) == @setup.ticks)
+    claim @spans == if result is some(span) { old @spans + [span] } else { old @spans }
+
+    if @machine.now >= @machine.ticks { return none }
+    spec before = @machine.tasks
+    span = @machine.step()
+    prove schedule.shares_processors(@setup, span)
+    prove schedule.runs_earliest_deadlines(@setup, @spans, span)
+    proof placed_by_the_rules(@setup, @spans, before, span)
+    prove schedule.charges_migrations(@setup, @spans, span)
+    prove every id: JobId {
+      if schedule.work_left(@setup, @spans, id) > schedule.work_in(span, id)
+          and span.start < schedule.deadline(@setup, id) <= span.end {
+        schedule.is_job(@setup, id)
+          and id.job >= @machine.tasks[id.task - 1].job
+          and has_miss(span.misses, id.task - 1, id.job)
+      }
+    }
+
+    prove schedule.reports_misses(@setup, @spans, span)
+    @spans = proof_only(@spans + [span])
+    span
+  }
+}
+
+type Machine {
   tasks: List<Progress>,
   processors: ProcessorCount,
   migration_cost: MigrationCost,
@@ -41,35 +93,7 @@ pub type Simulation {
 }
   claim every task in @tasks { task.now == @now }
 
-pub fn Simulation.new(setup: Setup) -> Simulation {
-  claim result.now == 0 and result.ticks == setup.ticks and result.tasks.size == setup.tasks.size
-  claim result.processors == setup.processors and result.migration_cost == setup.migration_cost
-  claim every i, task in result.tasks {
-    task.task == setup.tasks[i]
-      and task.job == 1
-      and task.work_left == setup.tasks[i].execution_time
-      and task.owed == 0
-      and task.last_processor is none
-      and not task.is_running
-  }
-
-  Simulation {
-    tasks: setup.tasks.map(task => Progress(task)),
-    processors: setup.processors,
-    migration_cost: setup.migration_cost,
-    ticks: setup.ticks,
-  }
-}
-
-pub Simulation is Iterator {
-  fn next(edit self) -> Span? {
-    claim (result is none) == (old @now >= @ticks)
-
-    if @now < @ticks { @step() } else { none }
-  }
-}
-
-fn Simulation.step(edit self) -> Span {
+fn Machine.step(edit self) -> Span {
   proved require @now < @ticks
 
   // Each span begins where the last ended, so every tick is in just one.

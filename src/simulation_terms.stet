@@ -1,6 +1,62 @@
 // The terms that simulation.stet's claims use. None of this is built into the program.
 part of simulation
 
+// ## How the state sums up the spans so far
+
+spec fn Machine.is_after(self, setup: Setup, spans: [Span]) -> Bool {
+  @processors == setup.processors
+    and @migration_cost == setup.migration_cost
+    and @ticks == setup.ticks
+    and @now == schedule.end_of(spans) <= @ticks
+    and @tasks.size == setup.tasks.size
+    and (every i, task in @tasks { task.task == setup.tasks[i] })
+    and every id: JobId { knows_job(@tasks, setup, spans, id) }
+}
+
+spec fn knows_job(tasks: [Progress], setup: Setup, spans: [Span], id: JobId) -> Bool {
+  if id.task < 1 or id.task > tasks.size or id.job < tasks[id.task - 1].job {
+    return schedule.work_left(setup, spans, id) == 0
+  }
+
+  task = tasks[id.task - 1]
+  is_oldest = id.job == task.job
+  schedule.work_left(setup, spans, id) == task.work_left_of(id.job)
+    and schedule.owed(setup, spans, id) == (if is_oldest { task.owed } else { 0 })
+    and schedule.last_processor(spans, id) == (if is_oldest { task.last_processor } else { none })
+    and schedule.was_running(spans, id) == (is_oldest and task.is_running)
+}
+
+proof fn placed_by_the_rules(setup: Setup, past: [Span], before: [Progress], span: Span) {
+  require schedule.is_schedule(setup, past)
+  require before.size == setup.tasks.size
+    and every i, task in before { task.task == setup.tasks[i] }
+  require every id: JobId { knows_job(before, setup, past, id) }
+  require every turn in span.turns {
+    1 <= turn.id.task <= before.size and turn.id.job == before[turn.id.task - 1].job
+  }
+
+  require every turn in span.turns { is_placed(before, span.turns, turn) }
+
+  claim schedule.places_jobs(setup, past, span)
+
+  prove every turn in span.turns {
+    task = before[turn.id.task - 1]
+    schedule.last_processor(past, turn.id) == task.last_processor
+      and schedule.was_running(past, turn.id) == task.is_running
+      and schedule.stays(past, turn) == has_stayed(before, turn)
+  }
+
+  prove every a in span.turns, b in span.turns {
+    schedule.is_ahead(setup, a.id, b.id) == outranks(before, a.id.task - 1, b.id.task - 1)
+  }
+
+  prove every a in span.turns, b in span.turns {
+    if schedule.was_running(past, a.id) and schedule.was_running(past, b.id) and a.id != b.id {
+      schedule.last_processor(past, a.id) != schedule.last_processor(past, b.id)
+    }
+  }
+}
+
 // ## What `step` promises
 
 spec fn is_released(task: Progress, tick: Int) -> Bool { (task.job - 1) * task.task.period <= tick }
