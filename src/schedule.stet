@@ -19,6 +19,58 @@ pub spec fn may_follow(setup: Setup, past: [Span], span: Span) -> Bool {
     and reports_misses(setup, past, span)
 }
 
+// ## What follows for a whole run
+
+// A job that hasn't had all of its work by its deadline is reported once, and no other ever is.
+pub proof fn each_miss_is_reported_once(setup: Setup, spans: [Span], id: JobId) {
+  require is_schedule(setup, spans)
+
+  claim misses_in(spans).count(miss => miss.id == id)
+    == if deadline(setup, id) <= end_of(spans) and shortfall(setup, spans, id) > 0 { 1 } else { 0 }
+
+  // The report has the deadline's tick, and the work that was left then.
+  claim every miss in misses_in(spans) {
+    if miss.id == id {
+      miss.tick == deadline(setup, id) and miss.work_left == shortfall(setup, spans, id)
+    }
+  }
+
+  if spans.last() is some(span) {
+    past = spans[..spans.size - 1]
+    each_miss_is_reported_once(setup, past, id)
+    shortfall_is_work_left(setup, past, id)
+    prove misses_in(spans) == misses_in(past) + span.misses
+    listed_once(span.misses, id)
+  }
+}
+
+proof fn shortfall_is_work_left(setup: Setup, spans: [Span], id: JobId) {
+  require is_schedule(setup, spans)
+
+  claim work_left(setup, spans, id) >= 0
+  claim if end_of(spans) <= deadline(setup, id) {
+    shortfall(setup, spans, id) == work_left(setup, spans, id)
+  }
+
+  if spans.size > 0 { shortfall_is_work_left(setup, spans[..spans.size - 1], id) }
+}
+
+proof fn listed_once(misses: [Miss], id: JobId) {
+  require every a in 0..misses.size, b in 0..a { misses[b].id.task < misses[a].id.task }
+
+  claim misses.count(miss => miss.id == id) <= 1
+
+  if misses.size > 0 { listed_once(misses[..misses.size - 1], id) }
+}
+
+pub spec fn misses_in(spans: [Span]) -> [Miss] { spans.flat_map(span => span.misses) }
+
+// The work that a job needs, less what it got in the ticks before its deadline.
+pub spec fn shortfall(setup: Setup, spans: [Span], id: JobId) -> Int {
+  execution_time(setup, id)
+    - spans.sum(span => min(work_in(span, id), max(deadline(setup, id) - span.start, 0)))
+}
+
 // ## The rules for each span
 
 // No more jobs run than there are processors, and each has exactly one, to itself.
