@@ -3,7 +3,7 @@ import csv
 import server/http { SignedIn }
 import server/sheets
 import server/verbs { Verbs }
-import ./pacing
+import ./pacing { PacedRun }
 import ./progress { release_of }
 import ./replay
 
@@ -21,7 +21,8 @@ fn send(member: SignedIn<Text>, edit out: http.Stream, id: Int) {
       sheet.write_row(["tick", "task", "job", "released_at", "work_left"])
       to.add_now(sheet.take_text())
 
-      pacing.each_span(run.setup, span => {
+      var paced = PacedRun(run.setup)
+      while paced.next() is some(span) {
         for miss in span.misses {
           released_at = release_of(run.setup.tasks[miss.id.task - 1], miss.id.job)
           for number in [miss.tick, miss.id.task, miss.id.job, released_at, miss.work_left] {
@@ -31,7 +32,7 @@ fn send(member: SignedIn<Text>, edit out: http.Stream, id: Int) {
           sheet.end_row()
           to.add(sheet.take_text())
         }
-      })
+      }
     })
   })
 }

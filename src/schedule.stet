@@ -3,6 +3,10 @@
 import ./progress { due }
 import ./simulation { JobId, Miss, Setup, Span, Turn }
 
+pub spec fn is_whole_run(setup: Setup, spans: [Span]) -> Bool {
+  is_schedule(setup, spans) and end_of(spans) == setup.ticks
+}
+
 // Whether these spans are a run of `setup` from tick 0, or the first part of one.
 pub spec fn is_schedule(setup: Setup, spans: [Span]) -> Bool {
   span = spans.last() else return true

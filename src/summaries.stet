@@ -10,7 +10,7 @@ import server/jobs
 import server/jobs_sql
 import server/verbs { Verbs }
 import ./access
-import ./pacing
+import ./pacing { PacedRun }
 import ./runs
 import ./simulation { Setup }
 import ./summary { Summary }
@@ -67,8 +67,8 @@ fn work() {
 // Returns none if the run has been deleted.
 fn compute(member: auth.Owner, job: jobs.Job<Int>) -> Summary? {
   run = try db.snapshot(tx => runs.open(edit tx, member, job.value))
-  var totals = Summary(run.setup)
-  pacing.each_span(run.setup, span => totals.add(run.setup, span))
+  var totals = Summary(run.setup), paced = PacedRun(run.setup)
+  while paced.next() is some(span) { totals.add(run.setup, span) }
   totals
 }
 

@@ -5,7 +5,7 @@ import server/http { SignedIn }
 import server/page
 import server/verbs { Verbs }
 import ./layout
-import ./pacing
+import ./pacing { PacedRun }
 import ./progress { deadline_of }
 import ./replay
 import ./runs { Opened }
@@ -31,12 +31,15 @@ fn send(member: SignedIn<Text>, edit out: http.Stream, id: Int, window: Window) 
     page.send_with(edit out, 200, [], to => {
       to.add_now(top(id, run, first_tick, until))
       var rows = Rows(first_tick), misses = 0
-      pacing.each_span(Setup { ..copy run.setup, ticks: until }, span => {
+      var paced = PacedRun(Setup { ..copy run.setup, ticks: until })
+      while paced.next() is some(span) {
+        invariant rows.spans == paced.simulation.spans
+
         if rows.add(span) is some(row) {
           misses += row.misses.size
           to.add(table_row(run.setup, row))
         }
-      })
+      }
 
       last = rows.finish() else panic("the window has a tick")
       to.add(table_row(run.setup, last))
