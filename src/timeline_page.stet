@@ -9,7 +9,8 @@ import ./pacing { PacedRun }
 import ./progress { deadline_of }
 import ./replay
 import ./runs { Opened }
-import ./simulation { JobId, Setup, Turn }
+import ./schedule { misses_in }
+import ./simulation { JobId, Setup, Span, Turn }
 import ./task_set { RunTicks }
 import ./timeline { Row, Rows }
 
@@ -30,22 +31,67 @@ fn send(member: SignedIn<Text>, edit out: http.Stream, id: Int, window: Window) 
 
     page.send_with(edit out, 200, [], to => {
       to.add_now(top(id, run, first_tick, until))
-      var rows = Rows(first_tick), misses = 0
-      var paced = PacedRun(Setup { ..copy run.setup, ticks: until })
-      while paced.next() is some(span) {
-        invariant rows.spans == paced.simulation.spans
-
-        if rows.add(span) is some(row) {
-          misses += row.misses.size
-          to.add(table_row(run.setup, row))
-        }
-      }
-
-      last = rows.finish() else panic("the window has a tick")
-      to.add(table_row(run.setup, last))
-      to.add(bottom(until, misses + last.misses.size))
+      _ = send_rows(edit to, Setup { ..copy run.setup, ticks: until }, first_tick)
     })
   })
+}
+
+spec data Sent { spans: List<Span>, rows: List<Row> }
+
+// Sends the rest of the page. Its result is only for its claims.
+fn send_rows(edit to: page.BodyWriter, setup: Setup, first_tick: Size) -> ProofOnly<Sent> {
+  claim if succeeds {
+    schedule.is_whole_run(setup, result.spans)
+      and timeline.shows(result.rows, result.spans, first_tick)
+  }
+
+  claim if succeeds { has_sent_just(result.rows) }
+
+  // The count at the foot says that the page is whole, so it has to come last, and be right.
+  claim before send_row(_, _, _) { bottom never called }
+  claim if succeeds {
+    any bottom(until, count) returned _ {
+      until == setup.ticks
+        and count == misses_in(result.spans).count(miss => miss.tick > first_tick)
+    }
+  }
+
+  var paced = PacedRun(setup), rows = Rows(first_tick), misses = 0
+  while paced.next() is some(span) {
+    invariant paced.simulation.setup == setup and rows.spans == paced.simulation.spans
+    invariant rows.first_tick == first_tick and has_sent_just(rows.closed)
+    invariant misses == rows.closed.flat_map(row => row.misses).size
+
+    if rows.add(span) is some(row) {
+      misses += row.misses.size
+      send_row(edit to, setup, row)
+    }
+  }
+
+  spec closed = rows.closed
+  last = rows.finish() else panic("the window has a tick")
+  prove misses + last.misses.size == (closed + [last]).flat_map(row => row.misses).size
+  prove misses + last.misses.size
+      == misses_in(paced.simulation.spans).count(miss => miss.tick > first_tick) by {
+    unfold timeline.shows(closed + [last], paced.simulation.spans, first_tick) 1
+  }
+
+  send_row(edit to, setup, last)
+  to.add(bottom(setup.ticks, misses + last.misses.size))
+  proof_only(Sent { spans: paced.simulation.spans, rows: closed + [last] })
+}
+
+// No two rows are the same, so this says that each was sent once.
+spec fn has_sent_just(rows: [Row]) -> Bool {
+  send_row.calls.size == rows.size and every each in rows { send_row(row: each) returned _ }
+}
+
+fn send_row(edit to: page.BodyWriter, setup: Setup, row: Row) {
+  claim if succeeds {
+    any page.BodyWriter.add(_, part) returned _ { identical(part, table_row(setup, row)) }
+  }
+
+  to.add(table_row(setup, row))
 }
 
 fn top(id: Int, run: Opened, first_tick: Int, until: Int) -> Html {
