@@ -67,8 +67,25 @@ fn work() {
 // Returns none if the run has been deleted.
 fn compute(member: auth.Owner, job: jobs.Job<Int>) -> Summary? {
   run = try db.snapshot(tx => runs.open(edit tx, member, job.value))
-  var totals = Summary(run.setup), paced = PacedRun(run.setup)
-  while paced.next() is some(span) { totals.add(run.setup, span) }
+  summarize_paced(run.setup)
+}
+
+fn summarize_paced(setup: Setup) -> Summary {
+  claim if succeeds { result.is_for_whole_run(setup) }
+
+  var totals = Summary(setup), paced = PacedRun(setup)
+  while paced.next() is some(span) {
+    invariant paced.simulation.setup == setup and totals.adds_up(setup, paced.simulation.spans)
+
+    spec before = totals
+    totals.add(setup, span)
+    proof summary.still_adds_up(before, totals, setup, paced.simulation.spans)
+  }
+
+  proof summary.is_for_whole_run_by(totals, setup, summary.Simulated {
+    spans: paced.simulation.spans,
+  })
+
   totals
 }
 

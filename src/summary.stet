@@ -1,6 +1,7 @@
 // Adds up a run's statistics, a span at a time.
 import json { Json }
 import ./progress { deadline_of, release_of }
+import ./schedule { misses_in }
 import ./simulation { Setup, Simulation, Span }
 
 // The worst times are those of the jobs that finished, and are none if no job did.
@@ -36,8 +37,59 @@ pub Summary is Json {
   writes_null = true
 }
 
+// Whether a summary has the misses and migrations of these spans, and all of their processor ticks.
+pub spec fn Summary.adds_up(self, setup: Setup, spans: [Span]) -> Bool {
+  @misses == misses_in(spans).size
+    and @first_miss_tick == misses_in(spans).first()?.tick
+    and @tasks.size == setup.tasks.size
+    and (every i, task in @tasks {
+      task.misses == misses_in(spans).count(miss => miss.id.task == i + 1)
+    })
+    and @migrations == spans.sum(span => span.turns.count(turn => turn.moved_from is not none))
+    and @processor_ticks() == setup.processors * schedule.end_of(spans)
+}
+
+pub spec fn Summary.is_sum_of(self, before: Summary, setup: Setup, span: Span) -> Bool {
+  @misses == before.misses + span.misses.size
+    and @first_miss_tick == (before.first_miss_tick else span.misses.first()?.tick)
+    and @tasks.size == before.tasks.size
+    and (every i, task in @tasks {
+      task.misses == before.tasks[i].misses + span.misses.count(miss => miss.id.task == i + 1)
+    })
+    and @migrations == before.migrations + span.turns.count(turn => turn.moved_from is not none)
+    and @processor_ticks() == before.processor_ticks() + setup.processors * (span.end - span.start)
+}
+
+pub spec fn Summary.processor_ticks(self) -> Int { @work_ticks + @migration_ticks + @idle_ticks }
+
+pub proof fn still_adds_up(before: Summary, after: Summary, setup: Setup, spans: [Span]) {
+  require spans.size > 0 and schedule.is_schedule(setup, spans)
+  require before.adds_up(setup, spans[..spans.size - 1])
+    and after.is_sum_of(before, setup, spans[spans.size - 1])
+
+  claim after.adds_up(setup, spans)
+
+  prove misses_in(spans) == misses_in(spans[..spans.size - 1]) + spans[spans.size - 1].misses
+}
+
+pub spec data Simulated { spans: List<Span> }
+
+pub spec fn Summary.is_for_whole_run(self, setup: Setup) -> Bool {
+  any run: Simulated {
+    schedule.is_whole_run(setup, run.spans) and @adds_up(setup, run.spans)
+  }
+}
+
+pub proof fn is_for_whole_run_by(summary: Summary, setup: Setup, run: Simulated) {
+  require schedule.is_whole_run(setup, run.spans) and summary.adds_up(setup, run.spans)
+
+  claim summary.is_for_whole_run(setup)
+}
+
 // Returns the summary that the run's first span is added to.
 pub fn Summary.new(setup: Setup) -> Summary {
+  claim result.adds_up(setup, [])
+
   tasks = List.filled_by(setup.tasks.size, index => TaskSummary {
     task: index + 1,
     jobs_released: setup.ticks.ceil_div(setup.tasks[index].period),
@@ -47,9 +99,13 @@ pub fn Summary.new(setup: Setup) -> Summary {
 }
 
 pub fn Summary.add(edit self, setup: Setup, span: Span) {
+  claim @is_sum_of(old self, setup, span)
+
   length = span.end - span.start
   @idle_ticks += (setup.processors - span.turns.size) * length
-  for turn in span.turns {
+  for at, turn in span.turns {
+    invariant @work_ticks + @migration_ticks == old @work_ticks + old @migration_ticks + at * length
+
     if turn.is_paying { @migration_ticks += length } else { @work_ticks += length }
     if turn.moved_from is not none {
       @migrations += 1
@@ -83,7 +139,17 @@ fn TaskSummary.add_finished(edit self, response_time: Int, tardiness: Int) {
 }
 
 pub fn summarize(setup: Setup) -> Summary {
-  var summary = Summary(setup)
-  for span in Simulation(setup) { summary.add(setup, span) }
+  claim result.is_for_whole_run(setup)
+
+  var summary = Summary(setup), simulation = Simulation(setup)
+  while simulation.next() is some(span) {
+    invariant simulation.setup == setup and summary.adds_up(setup, simulation.spans)
+
+    spec before = summary
+    summary.add(setup, span)
+    proof still_adds_up(before, summary, setup, simulation.spans)
+  }
+
+  proof is_for_whole_run_by(summary, setup, Simulated { spans: simulation.spans })
   summary
 }
