@@ -5,12 +5,13 @@ import sql
 import tasks
 import server/access_test { Customer }
 import server/db { Schema }
-import server/scenarios { Reply, TestClient, anonymous, as_user, becomes_true, kill, start }
+import server/scenarios { Reply, TestClient, anonymous, as_user, becomes_true, kill, start, wait }
 import server/test_db
 import server/two_worlds
 import ./model { SmallRun }
 import ./simulation { Setup }
 import ./summary { Summary }
+import ./task_set { Task }
 import ./timeline { Row }
 
 with scenarios
@@ -276,6 +277,16 @@ test "a small run has its summary at once" {
   })
 }
 
+test "a run whose size is just 100,000 is summarized before it's accepted" {
+  with_server(() => {
+    ann = sign_up("ann")
+    _ = save_set(ann, "Dhall", dhall)
+    expect add_run(ann, 1, `,"hyperperiods":625`).status() == 201
+    kill()
+    expect test_db.rows("select id from run where summary is not null").size == 1
+  })
+}
+
 test "a large run gets its summary in the background, even after a crash" {
   with_server(() => {
     ann = sign_up("ann")
@@ -285,6 +296,32 @@ test "a large run gets its summary in the background, even after a crash" {
     expect test_db.rows("select id from run where summary is null").size == 1
     start([])
     expect_long_summary(ann, 1)
+  })
+}
+
+test "whatever fails, a run that was accepted gets the whole of its summary" {
+  set_time_limit(120s)
+
+  // This has few jobs, but is too large to be summarized at once.
+  task = Task { period: 4, execution_time: 3, deadline: 2 }
+  setup = Setup { tasks: List.filled(3, task), processors: 256, migration_cost: 0, ticks: 520 }
+  with_server(() => {
+    ann = sign_up("ann")
+    _ = save_set(ann, "Late", List.filled(3, (4, 3, 2)))
+    reply = simulate(() => {
+      added = add_run(ann, 1, `,"ticks":520`, processors: 256)
+      wait(1s)  // The summary is computed and saved in this time.
+      added
+    })
+
+    expect becomes_true(10m, () => ann.get("/runs").status() == 200)
+    saved = ann.get("/runs")
+    expect saved.int_at("items.size") == 1 or reply.end is not :status(201)
+    for i in 0..saved.int_at("items.size") {
+      path = "/runs/{saved.int_at("items.{i}.id")}/summary"
+      expect becomes_true(2h, () => ann.get(path).status() == 200)
+      expect json.decode<Summary>(ann.get(path).body) == summary.summarize(setup)
+    }
   })
 }
 

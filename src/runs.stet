@@ -69,6 +69,10 @@ pub fn is_within(setup: Setup, size: Int) -> Bool {
 }
 
 fn add(member: SignedIn<Text>, edit tx: Tx, id: Int, new: NewRun) -> Created<Run> {
+  claim if succeeds {
+    any summaries.begin(_, _, run_id, _) returned _ { run_id == result.value.id }
+  }
+
   saved = saved_sets.find(edit tx, member.owner(), id)
   setup = Setup {
     tasks: saved.tasks.value,

@@ -66,6 +66,21 @@ def add_largest_run():
     return f"/runs/{run['id']}", ticks
 
 
+def add_swamped_run():
+    """Returns the path of a run that has millions of misses."""
+    tasks = [{"period": 4, "execution_time": 4, "deadline": 4}] * 3
+    saved = json.load(expect(201, "POST", "/task-sets", {"name": "Swamped", "tasks": tasks}))
+    setup = {"processors": 1, "migration_cost": 0, "ticks": 30_000_000}
+    run = json.load(expect(201, "POST", f"/task-sets/{saved['id']}/runs", setup))
+    return f"/runs/{run['id']}"
+
+
+def join(name):
+    headers.pop("cookie", None)
+    joined = expect(204, "POST", "/join", {"name": name, "password": f"{name}'s password"})
+    headers["cookie"] = joined.getheader("set-cookie").split(";")[0]
+
+
 def is_cut_short(reply):
     try:
         while reply.read(1 << 20):
@@ -77,8 +92,11 @@ def is_cut_short(reply):
 
 server = start()
 try:
-    joined = expect(204, "POST", "/join", {"name": "ann", "password": "ann's password"})
-    headers["cookie"] = joined.getheader("set-cookie").split(";")[0]
+    # This download is left unread, so it's still being sent at the shutdown.
+    join("bo")
+    sheet = expect(200, "GET", f"{add_swamped_run()}/misses.csv")
+
+    join("ann")
     run, ticks = add_largest_run()
 
     # The page is over a gigabyte, so these only return if it's sent as it's computed.
@@ -86,10 +104,11 @@ try:
     assert all(b"<tr><td>0</td>" in page.read(300_000) for page in pages)
     expect(429, "GET", f"{run}/timeline")
 
-    # A shutdown leaves no page looking whole, and loses no summary.
+    # A shutdown leaves no page or sheet looking whole, and loses no summary.
     server.terminate()
     assert server.wait(60) == 0
     assert all(is_cut_short(page) for page in pages)
+    assert is_cut_short(sheet)
     server = start()
 
     # These two have to simulate the whole run, and the page sends nothing for most of it.
