@@ -49,8 +49,15 @@ pub spec fn fills_from_lowest(tasks: [Progress], assigned: [Processor?]) -> Bool
   }
 }
 
+pub spec fn have_run_within(tasks: [Progress], processors: Int) -> Bool {
+  every task in tasks { (task.last_processor else 0) <= processors }
+}
+
 // Returns the processor for each task's oldest job, or none if that doesn't run.
 pub fn assign(tasks: [Progress], processors: ProcessorCount) -> List<Processor?> {
+  proved require have_run_within(tasks, processors)
+
+  claim never panics
   claim result.size == tasks.size and result.count(given => given is not none) <= processors
 
   // Only a ready job runs, on a processor that exists and that it has to itself.
@@ -111,7 +118,8 @@ fn earliest_ready(tasks: [Progress], count: ProcessorCount) -> List<Size> {
 
 // Gives each of the chosen tasks a processor, and moves no job that can stay where it last ran.
 fn place(tasks: [Progress], chosen: [Size], processors: ProcessorCount) -> List<Processor?> {
-  proved require is_ranked(tasks, chosen)
+  proved require is_ranked(tasks, chosen) and chosen.size <= processors
+  proved require have_run_within(tasks, processors)
 
   claim result.size == tasks.size and result.count(given => given is not none) == chosen.size
   claim every i, given in result { (given is not none) == chosen.has(i) }
@@ -143,6 +151,8 @@ type Seating { assigned: List<Processor?>, holders: List<Size?> }
   claim every at, holder in @holders {
     if holder is some(index) { index < @assigned.size and @assigned[index] == at + 1 }
   }
+
+  claim @holders.count(holder => holder is not none) == @assigned.count(given => given is not none)
 
 fn Seating.new(tasks: Size, processors: ProcessorCount) -> Seating {
   Seating { assigned: List.filled(tasks, none), holders: List.filled(processors, none) }
@@ -195,8 +205,9 @@ fn Seating.give_back(edit self, tasks: [Progress], chosen: [Size], is_running: B
 // Gives each of the other chosen jobs the lowest processor that's free.
 fn Seating.give_lowest(edit self, tasks: [Progress], chosen: [Size]) {
   proved require is_ranked(tasks, chosen) and @is_for(tasks.size, chosen, @holders.size)
-  proved require @has_only_stayed(tasks)
+  proved require @has_only_stayed(tasks) and chosen.size <= @holders.size <= max_processors
 
+  claim never panics
   claim @is_for(tasks.size, chosen, (old @holders).size) and @extends(old self)
   claim every index in chosen { @assigned[index] is not none }
   claim fills_from_lowest(tasks, @assigned)
@@ -217,7 +228,14 @@ fn Seating.give_lowest(edit self, tasks: [Progress], chosen: [Size]) {
     }
 
     if @assigned[index] is not none { continue }
-    while not @is_free(lowest) { lowest += 1 }
+    proof no_more_than_chosen(@assigned.with_item_at(index, lowest), chosen)
+    prove @holders.count(holder => holder is not none) < @holders.size
+    while not @is_free(lowest) {
+      invariant lowest <= @holders.size and every p in 0..lowest - 1 { @holders[p] is not none }
+
+      lowest += 1
+    }
+
     @give(index, lowest)
   }
 }
@@ -257,5 +275,16 @@ proof fn one_processor_each(assigned: [Processor?], chosen: [Size]) {
 
   if chosen.last() is some(last) {
     one_processor_each(assigned.with_item_at(last, none), chosen[..chosen.size - 1])
+  }
+}
+
+proof fn no_more_than_chosen(assigned: [Processor?], chosen: [Size]) {
+  require every index in chosen { index < assigned.size }
+  require every index, given in assigned { given is none or chosen.has(index) }
+
+  claim assigned.count(given => given is not none) <= chosen.size
+
+  if chosen.last() is some(last) {
+    no_more_than_chosen(assigned.with_item_at(last, none), chosen[..chosen.size - 1])
   }
 }

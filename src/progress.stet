@@ -1,7 +1,7 @@
 // How far one task has got. Its jobs run in order, so a few numbers describe any backlog.
 //
 // Tick t lasts from time t to time t + 1. Jobs and processors are numbered from 1.
-import ./task_set { Task, Ticks }
+import ./task_set { Task, Ticks, max_run_ticks }
 
 pub const max_processors = 256
 
@@ -33,6 +33,10 @@ pub type Progress {
   claim @now < due(@task, @at_risk)
   claim @at_risk == @job or due(@task, @at_risk - 1) <= @now
 
+  // These keep its numbers far from overflowing.
+  claim 0 <= @now <= max_run_ticks and (@job - 2) * @task.period <= @now
+  claim not @is_running or (@job - 1) * @task.period <= @now
+
 pub fn Progress.new(task: Task) -> Progress { Progress { task, work_left: task.execution_time } }
 
 pub fn Progress.is_ready(self) -> Bool {
@@ -49,6 +53,8 @@ pub fn Progress.deadline(self) -> Int {
 
 // Puts the job on a processor. If that's a migration, it returns the processor that the job left.
 pub fn Progress.run_on(edit self, processor: Processor, cost: MigrationCost) -> Processor? {
+  proved require (@job - 1) * @task.period <= @now
+
   claim result == if old @last_processor == processor { none } else { old @last_processor }
   claim @owed == old @owed + if result is none { 0 } else { cost }
   claim @is_running and @last_processor == processor
@@ -94,7 +100,7 @@ pub data LateJob { job: Int, work_left: Ticks }
 
 // Lets time pass, up to the next event at most. Returns the job that misses its deadline then.
 pub fn Progress.advance_to(edit self, time: Int) -> LateJob? {
-  proved require @now < time <= @next_event_time()
+  proved require @now < time <= @next_event_time() and time <= max_run_ticks
 
   claim @now == time and @task == old @task
 

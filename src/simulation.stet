@@ -58,6 +58,10 @@ pub fn Simulation.new(setup: Setup) -> Simulation {
 
 pub Simulation is Iterator {
   fn next(edit self) -> Span? {
+    // Those two add to what a job owes, which only the limit on a run's size keeps within an Int.
+    claim never panics except [Progress.run_on, Progress.next_event]
+    claim terminates
+
     claim @setup == old @setup
     claim (result is none) == (schedule.end_of(old @spans) == @setup.ticks)
     claim @spans == if result is some(span) { old @spans + [span] } else { old @spans }
@@ -92,6 +96,7 @@ type Machine {
   now: Int = 0,
 }
   claim every task in @tasks { task.now == @now }
+  claim dispatch.have_run_within(@tasks, @processors)
 
 fn Machine.step(edit self) -> Span {
   proved require @now < @ticks
@@ -187,6 +192,7 @@ fn switch_jobs(
   cost: MigrationCost,
 ) -> (List<Turn>, List<JobId>) {
   proved require assigned.size == tasks.size
+  proved require every i, given in assigned { given is none or is_released(tasks[i], tasks[i].now) }
 
   claim every i, task in tasks { is_switched((old tasks)[i], assigned[i], cost, task) }
   claim are_turns(result.0, old tasks, assigned, cost)
@@ -218,6 +224,7 @@ fn next_event(tasks: [Progress], end_of_run: Int) -> Int {
 // Returns the jobs that finish at `time`, and those that miss their deadlines then.
 fn advance_all(edit tasks: [Progress], time: Int) -> (List<JobId>, List<Miss>) {
   proved require every task in tasks { task.now < time <= task.next_event_time() }
+  proved require time <= task_set.max_run_ticks
 
   claim every i, task in tasks { is_advanced((old tasks)[i], time, task) }
   claim are_misses(result.1, tasks, old tasks, tasks.size, time)
