@@ -188,7 +188,6 @@ fn Seating.give_back(edit self, tasks: [Progress], chosen: [Size], is_running: B
 
   for at, index in chosen {
     invariant @is_for(tasks.size, chosen, (old @holders).size) and @has_only_stayed(tasks)
-    invariant @extends(old self)
     invariant every i, given in @assigned {
       given == (old @assigned)[i] or (tasks[i].is_running == is_running and chosen[..at].has(i))
     }
@@ -237,6 +236,17 @@ fn Seating.give_lowest(edit self, tasks: [Progress], chosen: [Size]) {
     }
 
     @give(index, lowest)
+  }
+
+  // Without this step, the last claim needs a long search.
+  prove every i, given in @assigned {
+    if given is some(processor) and not stays(tasks, @assigned, i) {
+      every lower in 1..processor {
+        @holders[lower - 1] is some(h)
+          and @assigned[h] == lower
+          and (stays(tasks, @assigned, h) or outranks(tasks, h, i))
+      }
+    }
   }
 }
 

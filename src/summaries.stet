@@ -82,10 +82,6 @@ fn summarize_paced(setup: Setup) -> Summary {
     proof summary.still_adds_up(before, totals, setup, paced.simulation.spans)
   }
 
-  proof summary.is_for_whole_run_by(totals, setup, summary.Simulated {
-    spans: paced.simulation.spans,
-  })
-
   totals
 }
 

@@ -49,6 +49,7 @@ pub spec fn Summary.adds_up(self, setup: Setup, spans: [Span]) -> Bool {
     and @processor_ticks() == setup.processors * schedule.end_of(spans)
 }
 
+// What adding one span does to those figures.
 pub spec fn Summary.is_sum_of(self, before: Summary, setup: Setup, span: Span) -> Bool {
   @misses == before.misses + span.misses.size
     and @first_miss_tick == (before.first_miss_tick else span.misses.first()?.tick)
@@ -68,22 +69,14 @@ pub proof fn still_adds_up(before: Summary, after: Summary, setup: Setup, spans:
     and after.is_sum_of(before, setup, spans[spans.size - 1])
 
   claim after.adds_up(setup, spans)
-
-  prove misses_in(spans) == misses_in(spans[..spans.size - 1]) + spans[spans.size - 1].misses
 }
 
-pub spec data Simulated { spans: List<Span> }
+spec data Simulated { spans: List<Span> }
 
 pub spec fn Summary.is_for_whole_run(self, setup: Setup) -> Bool {
   any run: Simulated {
     schedule.is_whole_run(setup, run.spans) and @adds_up(setup, run.spans)
   }
-}
-
-pub proof fn is_for_whole_run_by(summary: Summary, setup: Setup, run: Simulated) {
-  require schedule.is_whole_run(setup, run.spans) and summary.adds_up(setup, run.spans)
-
-  claim summary.is_for_whole_run(setup)
 }
 
 // Returns the summary that the run's first span is added to.
@@ -143,13 +136,10 @@ pub fn summarize(setup: Setup) -> Summary {
 
   var summary = Summary(setup), simulation = Simulation(setup)
   while simulation.next() is some(span) {
-    invariant simulation.setup == setup and summary.adds_up(setup, simulation.spans)
-
     spec before = summary
     summary.add(setup, span)
     proof still_adds_up(before, summary, setup, simulation.spans)
   }
 
-  proof is_for_whole_run_by(summary, setup, Simulated { spans: simulation.spans })
   summary
 }

@@ -70,11 +70,8 @@ fn send_rows(edit to: page.BodyWriter, setup: Setup, first_tick: Size) -> ProofO
 
   spec closed = rows.closed
   last = rows.finish() else panic("the window has a tick")
-  prove misses + last.misses.size == (closed + [last]).flat_map(row => row.misses).size
   prove misses + last.misses.size
-      == misses_in(paced.simulation.spans).count(miss => miss.tick > first_tick) by {
-    unfold timeline.shows(closed + [last], paced.simulation.spans, first_tick) 1
-  }
+    == misses_in(paced.simulation.spans).count(miss => miss.tick > first_tick)
 
   send_row(edit to, setup, last)
   to.add(bottom(setup.ticks, misses + last.misses.size))
