@@ -57,6 +57,7 @@ fn send_miss(edit to: http.BodyWriter, edit sheet: csv.Writer, setup: Setup, mis
   proved require is_between_rows(sheet)
 
   claim if succeeds { is_between_rows(sheet) }
+  claim http.BodyWriter.add.calls.size <= 1
   claim if succeeds {
     any http.BodyWriter.add(_, line) returned _ { is_line_for(setup, miss, line) }
   }

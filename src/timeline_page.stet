@@ -84,6 +84,7 @@ spec fn has_sent_just(rows: [Row]) -> Bool {
 }
 
 fn send_row(edit to: page.BodyWriter, setup: Setup, row: Row) {
+  claim page.BodyWriter.add.calls.size <= 1
   claim if succeeds {
     any page.BodyWriter.add(_, part) returned _ { identical(part, table_row(setup, row)) }
   }
