@@ -5,7 +5,9 @@ import sql
 import tasks
 import server/access_test { Customer }
 import server/db { Schema }
-import server/scenarios { Reply, TestClient, anonymous, as_user, becomes_true, kill, start, wait }
+import server/scenarios {
+  Reply, TestClient, anonymous, as_user, becomes_true, kill, set_peer, start, wait,
+}
 import server/test_db
 import server/two_worlds
 import ./model { SmallRun }
@@ -586,6 +588,36 @@ test "a member can only have so many summaries waiting" {
     expect add_run(ann, 1, long).text_at("code") == "too_many_waiting"
     expect test_db.rows("select id from run").size == 100
     expect add_run(ann, 1).status() == 201
+  })
+}
+
+// ## A database that hangs
+
+const round_trip = 200ms
+
+// Makes a call while the database is slow, and has that hang after `delay`. The server gives a
+// request 30 seconds, so it has to answer soon after those.
+fn call_with_hang(member: TestClient, method: Str, path: Str, body: Str, delay: Duration) -> Reply {
+  set_peer("sql", :slow(round_trip))
+  (reply, _) = tasks.all(
+    () => member.with_timeout(40s).call(method, path, body),
+    () => {
+      wait(delay)
+      set_peer("sql", :stall)
+    },
+  )
+
+  set_peer("sql", :ok)
+  expect reply.end is :status(_)
+  reply
+}
+
+test "a timeline fails soon if the database hangs while its run is being read" {
+  with_server(() => {
+    ann = sign_up("ann")
+    _ = add_run(ann, save_set(ann, "Dhall", dhall).int_at("id"))
+    expect call_with_hang(ann, "GET", "/runs/1/timeline", "", round_trip * 4).status() == 503
+    expect becomes_true(1m, () => ann.get("/runs/1/timeline").status() == 200)
   })
 }
 
