@@ -6,7 +6,7 @@ import tasks
 import server/access_test { Customer }
 import server/db { Schema }
 import server/scenarios {
-  Reply, TestClient, anonymous, as_user, becomes_true, kill, set_peer, start, wait,
+  Reply, TestClient, anonymous, as_user, becomes_true, kill, served_routes, set_peer, start, wait,
 }
 import server/test_db
 import server/two_worlds
@@ -618,6 +618,43 @@ test "a timeline fails soon if the database hangs while its run is being read" {
     _ = add_run(ann, save_set(ann, "Dhall", dhall).int_at("id"))
     expect call_with_hang(ann, "GET", "/runs/1/timeline", "", round_trip * 4).status() == 503
     expect becomes_true(1m, () => ann.get("/runs/1/timeline").status() == 200)
+  })
+}
+
+// Returns a body that the route accepts.
+fn body_for(method: Str, pattern: Str, name: Str) -> Text {
+  match (method, pattern) {
+    ("POST", "/join") => "\{\"name\":\"new_{name}\",\"password\":\"a long password\"}"
+    ("POST", "/login") => "\{\"name\":\"{name}\",\"password\":\"{name} password\"}"
+    ("POST", "/task-sets") =>
+      `{"name":"One","tasks":[{"period":1,"execution_time":1,"deadline":1}]}`
+    ("POST", "/task-sets/:id/runs") => `{"processors":1,"migration_cost":0}`
+    else => ""
+  }
+}
+
+// This finds each route by itself. The hang comes later each time, until the call is done first.
+test "no route leaves its caller waiting, at whichever step the database hangs" {
+  set_time_limit(120s)
+  with_server(() => {
+    for index, (method, pattern) in served_routes() {
+      for steps in 0..=40 {
+        expect steps < 40
+        name = "member_{index}_{steps}"
+        member = sign_up(name)
+        set_id = save_set(member, "Dhall", dhall).int_at("id")
+        run_id = add_run(member, set_id).int_at("id")
+        path =
+          pattern.replace(":id", "{if pattern.starts_with("/runs") { run_id } else { set_id }}")
+
+        body = body_for(method, pattern, name)
+        reply = call_with_hang(member, method, path, body, round_trip * steps)
+        is_unsure = method != "GET" and reply.contains("it may have been done")
+        expect reply.status() is 200..=299 | 503 | 504 or (reply.status() == 500 and is_unsure)
+        expect becomes_true(1m, () => member.get("/runs").status() < 500)
+        if reply.status() < 300 { break }
+      }
+    }
   })
 }
 
