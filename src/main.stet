@@ -48,6 +48,9 @@ fn main() {
   var opened = db.open_from_settings(db.all_serializable())
   opened.migrate<database.Migrations>()
 
+  // A stream has no time limit of its own, and a job has an hour, but their statements are quick.
+  opened.set_transaction_timeout(30s)
+
   cores.each(config.core_count(port), _ => {
     with Db = opened, session.Sessions = session_sql.in_db() {
       http.serve(

@@ -598,12 +598,12 @@ const round_trip = 200ms
 // Makes a call while the database is slow, and has that hang after `delay`. The server gives a
 // request 30 seconds, so it has to answer soon after those.
 fn call_with_hang(member: TestClient, method: Str, path: Str, body: Str, delay: Duration) -> Reply {
-  set_peer("sql", :slow(round_trip))
+  set_peer("sql", :slow(round_trip), optional: true)
   (reply, _) = tasks.all(
     () => member.with_timeout(40s).call(method, path, body),
     () => {
       wait(delay)
-      set_peer("sql", :stall)
+      set_peer("sql", :stall, optional: true)
     },
   )
 
@@ -652,7 +652,9 @@ test "no route leaves its caller waiting, at whichever step the database hangs" 
         is_unsure = method != "GET" and reply.contains("it may have been done")
         expect reply.status() is 200..=299 | 503 | 504 or (reply.status() == 500 and is_unsure)
         expect becomes_true(1m, () => member.get("/runs").status() < 500)
-        if reply.status() < 300 { break }
+        if reply.status() >= 500 { continue }
+        expect steps > 0 or pattern == "/healthz"  // Only that doesn't use the database.
+        break
       }
     }
   })
