@@ -591,6 +591,22 @@ test "a member can only have so many summaries waiting" {
   })
 }
 
+test "a run that's deleted, by itself or with its set, no longer counts as waiting" {
+  set_time_limit(120s)
+  test_db.run(main, database.Migrations.steps, inserts: [refuse_summaries], () => {
+    ann = sign_up("ann")
+    for _ in 0..2 { _ = save_set(ann, "Dhall", dhall) }
+    for _ in 0..100 { expect add_run(ann, 1, long).status() == 201 }
+
+    expect ann.delete("/runs/50").status() == 204
+    expect add_run(ann, 1, long).status() == 201
+    expect add_run(ann, 2, long).text_at("code") == "too_many_waiting"
+
+    expect ann.delete("/task-sets/1").status() == 204
+    for _ in 0..2 { expect add_run(ann, 2, long).status() == 201 }
+  })
+}
+
 // ## A database that hangs
 
 const round_trip = 200ms
