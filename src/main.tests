@@ -607,6 +607,63 @@ test "a run that's deleted, by itself or with its set, no longer counts as waiti
   })
 }
 
+type Pick = Int where 0 <= it <= 2
+type Step = add_small(Pick) | add_large(Pick) | delete_run(Pick) | delete_set(Pick)
+type Steps = List<Step> where it.size <= 10
+
+// The quota counts jobs, so one too many refuses a member wrongly, and one too few loses a summary.
+fn expect_a_job_for_each_waiting_run() {
+  expect test_db.rows("select owner, value from st_jobs order by value")
+    == test_db.rows("select member_id, id::text from run where summary is null order by 2")
+}
+
+test "whatever is added or deleted, the queue has just the runs that await a summary" (
+  steps: Steps,
+) {
+  test_db.run(main, database.Migrations.steps, inserts: [refuse_summaries], () => {
+    // Ann has the first two sets and Bo the third. Each set starts with a large run.
+    (ann, bo) = (sign_up("ann"), sign_up("bo"))
+    owners = [ann, ann, bo]
+    for owner in owners {
+      _ = add_wide_run(owner, save_set(owner, "Dhall", dhall).int_at("id"))
+    }
+
+    for step in steps {
+      _ = match step {
+        :add_small(i) => add_run(owners[i], i + 1)
+        :add_large(i) => add_wide_run(owners[i], i + 1)
+        :delete_run(i) => ann.delete("/runs/{i + 2}")  // Run 3 is Bo's, and run 4 may be anyone's.
+        :delete_set(i) => ann.delete("/task-sets/{i + 1}")
+      }
+
+      expect_a_job_for_each_waiting_run()
+    }
+  })
+}
+
+// With the set `dhall`, this has few jobs, but is too large to be summarized at once.
+fn add_wide_run(member: TestClient, set_id: Int) -> Reply {
+  add_run(member, set_id, `,"ticks":1400`, processors: 256)
+}
+
+test "so it does if a run is added while its set or another run is deleted" {
+  test_db.run(main, database.Migrations.steps, inserts: [refuse_summaries], () => {
+    ann = sign_up("ann")
+    _ = add_wide_run(ann, save_set(ann, "Dhall", dhall).int_at("id"))
+    (added, run_deleted, set_deleted) = simulate(
+      only: [],
+      () => tasks.all(
+        () => add_wide_run(ann, 1).status(),
+        () => ann.delete("/runs/1").status(),
+        () => ann.delete("/task-sets/1").status(),
+      ),
+    )
+
+    expect added is 201 | 404 and run_deleted is 204 | 404 and set_deleted == 204
+    expect_a_job_for_each_waiting_run()
+  })
+}
+
 // ## A database that hangs
 
 const round_trip = 200ms
