@@ -51,5 +51,6 @@ pub Migrations is db.Schema {
     ),
     jobs_sql.create_calls_table,
     db.step("add_run_summary", "alter table run add column summary jsonb"),
+    db.step("add_run_summary_job", "alter table run add column summary_job text").ignorable(),
   ]
 }

@@ -131,5 +131,7 @@ fn show(member: SignedIn<Text>, edit tx: Tx, id: Int) -> Run {
 }
 
 fn delete(member: SignedIn<Text>, edit tx: Tx, id: Int) {
-  tx.must_change("delete from {access.runs(member.owner())} where id = {id}")
+  runs = access.runs(member.owner())
+  summaries.cancel(member.owner(), edit tx, runs.read_only().where("id = {id}"))
+  tx.must_change("delete from {runs} where id = {id}")
 }

@@ -9,6 +9,7 @@ import server/row
 import server/row_ids { Id }
 import server/verbs { Verbs }
 import ./access { TaskSets }
+import ./summaries
 import ./task_set { RunTicks, Tasks, Utilization }
 
 const max_sets_per_member = 10_000
@@ -59,5 +60,7 @@ fn show(member: SignedIn<Text>, edit tx: Tx, id: Int) -> SavedSet {
 }
 
 fn delete(member: SignedIn<Text>, edit tx: Tx, id: Int) {
+  its_runs = access.runs(member.owner()).read_only().where("task_set_id = {id}")
+  summaries.cancel(member.owner(), edit tx, its_runs)
   tx.must_change("delete from {access.task_sets(member.owner())} where id = {id}")
 }

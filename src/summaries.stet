@@ -9,7 +9,7 @@ import server/http { SignedIn }
 import server/jobs
 import server/jobs_sql
 import server/verbs { Verbs }
-import ./access
+import ./access { Runs }
 import ./pacing { PacedRun }
 import ./runs
 import ./simulation { Setup }
@@ -47,7 +47,17 @@ pub fn begin(member: auth.Owner, edit tx: Tx, run_id: Int, setup: Setup) {
     )
   }
 
-  Waiting {}.add(edit tx, member, run_id)
+  job_id = Waiting {}.add_and_get_id(edit tx, member, run_id)
+  tx.execute("update {access.runs(member)} set summary_job = {job_id} where id = {run_id}")
+}
+
+// Call this before these runs are deleted, so that they no longer count as waiting.
+pub fn cancel(member: auth.Owner, edit tx: Tx, deleted: sql.Rows<Runs>) {
+  job_ids = tx.all<Text>(
+    "select summary_job from {deleted} where summary is null and summary_job is not null"
+  )
+
+  for job_id in job_ids { Waiting {}.cancel(edit tx, member, job_id) }
 }
 
 // The jobs only compute, so more at once wouldn't finish sooner. There's room for two so that one
