@@ -24,7 +24,7 @@ fn send(member: SignedIn<Text>, edit out: http.Stream, id: Int) {
 // Sends the whole sheet. It returns the spans that it simulated, for its claims.
 fn send_misses(edit to: http.BodyWriter, setup: Setup) -> ProofOnly<List<Span>> {
   claim if succeeds {
-    schedule.is_whole_run(setup, result) and has_sent_just(misses_in(result))
+    schedule.is_whole_run(setup, result) and has_sent_just(setup, misses_in(result))
   }
 
   // Every cell is a number, so none has to be kept from running as a formula.
@@ -34,12 +34,13 @@ fn send_misses(edit to: http.BodyWriter, setup: Setup) -> ProofOnly<List<Span>> 
 
   while paced.next() is some(span) {
     invariant is_between_rows(sheet)
-    invariant paced.simulation.setup == setup and has_sent_just(misses_in(paced.simulation.spans))
+    invariant paced.simulation.setup == setup
+      and has_sent_just(setup, misses_in(paced.simulation.spans))
 
     spec earlier = misses_in(paced.simulation.spans[..paced.simulation.spans.size - 1])
     for at, miss in span.misses {
       invariant is_between_rows(sheet)
-      invariant has_sent_just(earlier + span.misses[..at])
+      invariant has_sent_just(setup, earlier + span.misses[..at])
 
       send_miss(edit to, edit sheet, setup, miss)
     }
@@ -49,8 +50,9 @@ fn send_misses(edit to: http.BodyWriter, setup: Setup) -> ProofOnly<List<Span>> 
 }
 
 // No two of a run's misses are the same, so this says that each was sent once.
-spec fn has_sent_just(misses: [Miss]) -> Bool {
-  send_miss.calls.size == misses.size and every each in misses { send_miss(miss: each) returned _ }
+spec fn has_sent_just(run: Setup, misses: [Miss]) -> Bool {
+  send_miss.calls.size == misses.size
+    and every each in misses { send_miss(setup: run, miss: each) returned _ }
 }
 
 fn send_miss(edit to: http.BodyWriter, edit sheet: csv.Writer, setup: Setup, miss: Miss) {

@@ -35,9 +35,21 @@ Waiting is jobs_sql.Queue<auth.Owner> {
 
 // Call this in the transaction that adds the run, so that a crash can't lose its summary.
 pub fn begin(member: auth.Owner, edit tx: Tx, run_id: Int, setup: Setup) {
+  claim if succeeds {
+    (any save(_, _, id, totals) returned _ {
+      id == run_id and totals is some(whole) and whole.is_for_whole_run(setup)
+    }) or any enqueue(_, _, id) returned _ { id == run_id }
+  }
+
   if runs.is_within(setup, max_size_at_once) {
     return save(member, edit tx, run_id, summary.summarize(setup))
   }
+
+  enqueue(member, edit tx, run_id)
+}
+
+fn enqueue(member: auth.Owner, edit tx: Tx, run_id: Int) {
+  claim if succeeds { jobs_sql.Queue.add_and_get_id returned _ }
 
   if Waiting {}.count_for(edit tx, member) >= max_waiting_per_member {
     fail error.new(

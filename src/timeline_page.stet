@@ -45,7 +45,7 @@ fn send_rows(edit to: page.BodyWriter, setup: Setup, first_tick: Size) -> ProofO
       and timeline.shows(result.rows, result.spans, first_tick)
   }
 
-  claim if succeeds { has_sent_just(result.rows) }
+  claim if succeeds { has_sent_just(setup, result.rows) }
 
   // The count at the foot says that the page is whole, so it has to come last, and be right.
   claim before send_row(_, _, _) { bottom never called }
@@ -59,7 +59,7 @@ fn send_rows(edit to: page.BodyWriter, setup: Setup, first_tick: Size) -> ProofO
   var paced = PacedRun(setup), rows = Rows(first_tick), misses = 0
   while paced.next() is some(span) {
     invariant paced.simulation.setup == setup and rows.spans == paced.simulation.spans
-    invariant rows.first_tick == first_tick and has_sent_just(rows.closed)
+    invariant rows.first_tick == first_tick and has_sent_just(setup, rows.closed)
     invariant misses == rows.closed.flat_map(row => row.misses).size
 
     if rows.add(span) is some(row) {
@@ -79,8 +79,9 @@ fn send_rows(edit to: page.BodyWriter, setup: Setup, first_tick: Size) -> ProofO
 }
 
 // No two rows are the same, so this says that each was sent once.
-spec fn has_sent_just(rows: [Row]) -> Bool {
-  send_row.calls.size == rows.size and every each in rows { send_row(row: each) returned _ }
+spec fn has_sent_just(run: Setup, rows: [Row]) -> Bool {
+  send_row.calls.size == rows.size
+    and every each in rows { send_row(setup: run, row: each) returned _ }
 }
 
 fn send_row(edit to: page.BodyWriter, setup: Setup, row: Row) {
