@@ -357,13 +357,20 @@ test "members' large runs are summarized side by side, and a deleted one is pass
 
 // ## Timelines
 
-// Returns the text of each of the timeline's rows, with a bar after each cell.
+// Returns the text of part of a table, with a bar after each cell.
+fn cell_text(html: Str) -> Text {
+  with_bars = html.replace("</td>", "|").replace("</th>", "|")
+  with_bars.split('<').map(part => copy (part.cut('>').1 else "")).join("")
+}
+
+fn text_between(html: Str, before: Str, after: Str) -> Text {
+  cell_text((html.cut_text(before).1 else "").cut_text(after).0)
+}
+
 fn timeline_rows(page: Reply) -> List<Text> {
   page.body.lines()
     .filter(line => line.starts_with("<tr") and line.ends_with("</td></tr>"))
-    .map(line => {
-      line.replace("</td>", "|").split('<').map(part => copy (part.cut('>').1 else "")).join("")
-    })
+    .map(line => cell_text(line))
 }
 
 // On two processors, task 3's first job is preempted on P1 at tick 4, and resumes on P2 at tick 5.
@@ -390,8 +397,32 @@ test "a timeline shows each processor's job, a migration and its cost, and a mis
     ]
 
     expect page.body.count("<tr class='miss'>") == 1 and page.contains("<tr class='miss'><td>7<")
+    expect page.body.lines()
+      .any(line => line.starts_with(".miss td") and line.contains("background"))
     expect page.body.ends_with("End of the timeline at tick 12, with 1 deadline miss.</p>")
     expect page.body.contains("&lt;b&gt;Moving") and not page.body.contains("<b>Moving")
+  })
+}
+
+test "a timeline's head says which run it is, and what each column holds" {
+  with_server(() => {
+    ann = sign_up("ann")
+    _ = save_set(ann, "Dhall", dhall)
+    _ = save_set(ann, "Moving", migrating)
+    _ = add_run(ann, 2, `,"ticks":12`, processors: 3, cost: 7)
+
+    page = ann.get("/runs/1/timeline?from=4&until=9").body.replace("\n", "")
+    expect page.contains("<h1>Run 1 of Moving</h1>")
+    expect page.contains("12 ticks on 3 processors,with a migration cost of 7 ticks.")
+    expect page.contains(`href="/runs/1/misses.csv"`)
+    expect page.contains(`min="0" value="4"`) and page.contains(`max="12" value="9"`)
+
+    expect text_between(page, "</summary>", "</details>")
+      == "Task|Period|Execution time|Deadline|T1|4|2|2|T2|20|5|6|T3|20|4|8|"
+    expect text_between(page, "<thead>", "</thead>")
+      == "From|Until|P1|P2|P3|Migrations|Deadline misses|"
+    expect text_between(ann.get("/").body.replace("\n", ""), "<thead>", "<a ")
+      == "Run|Task set|Processors|Migration cost|Ticks|Results|1|Moving|3|7|12|"
   })
 }
 

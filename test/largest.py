@@ -104,6 +104,15 @@ try:
     assert all(b"<tr><td>0</td>" in page.read(300_000) for page in pages)
     expect(429, "GET", f"{run}/timeline")
 
+    # A reader who hangs up has that place again.
+    pages.pop().close()
+    for _ in range(100):
+        if (page := send("GET", f"{run}/timeline")).status != 429:
+            break
+        time.sleep(0.1)
+    assert page.status == 200, page.status
+    pages.append(page)
+
     # A shutdown leaves no page or sheet looking whole, and loses no summary.
     server.terminate()
     assert server.wait(60) == 0
