@@ -8,7 +8,8 @@ The spec leaves these open. Each says what the lab does today.
 - **What if a job is preempted while it pays for a migration?** It still owes the rest. If it then moves again, it owes another whole cost on top.
 - **Which processor does a job get?** A running job keeps its own. Then, in order of deadline, a job that resumes gets the one that it last ran on, if that's free. The others get the lowest-numbered free ones, in order of deadline.
 - **Who may see a task set?** Only the member who saved it. Anyone who can reach the server may join.
-- **May ids show how busy the lab is?** They do. Sets and runs are numbered in one sequence for all members, so a gap in my ids tells me how many others were added, though not whose or what.
+- **May ids show how busy the lab is?** They do. Sets and runs are numbered in one sequence for all members, so a gap in my ids tells me how many others were added, though not whose or what. Random ids would hide that, but would change the API.
+- **Should the lab's storage have a limit?** Only a member's sets and runs have one, which is some 300 MB with the largest sets. One address may join 600 times an hour. And the reply to a write that has an `idempotency-key` is kept for a day even if its set is deleted, so one member can add some megabytes a second. A lab that's open to strangers needs invitations, or a cap on members, and a rate limit on writes.
 
 ## Rules that must always hold
 1. At every tick, the running jobs are the ready jobs with the earliest deadlines, and a tie goes to the lower task id. No processor idles while a ready job waits.
@@ -27,7 +28,9 @@ The spec leaves these open. Each says what the lab does today.
 - A timeline that's cut down by `from` and `until` has the misses after `from`, up to and including `until`. So neighboring parts never repeat one.
 - A task's worst response time and tardiness count only its jobs that finished during the run.
 - Utilization is summed exactly, and then rounded up to six places. Searches use that figure.
-- A set's hyperperiod is null if it's over 10^13 ticks. Such a set can still be run for a number of `ticks`.
+- A set's hyperperiod is null if it's over 10^13 ticks. Such a set can still be run for a number of `ticks`. A search sorts it as the longest, and finds it by `hyperperiod = null` but not by `hyperperiod > 1000`.
 - A saved set or run can't be edited.
 - A run whose size is up to 100,000 has its summary as soon as it's added.
-- A member can have 10,000 task sets and 10,000 runs, and past those gets 409. They can have 100 summaries waiting, and each server sends them 4 timelines or downloads at once. Past those they get 429.
+- A member can have 10,000 task sets and 10,000 runs, and past those gets 409. They can have 100 summaries waiting, and each server sends them 4 timelines or downloads at once. Past those they get 429. A run that's deleted stops counting at once.
+- If the database hangs, a request fails after about 30 seconds, even a timeline or a download.
+- A timeline or a download is cut off if it computes for 60 seconds without sending anything.
