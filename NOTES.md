@@ -1,15 +1,7 @@
 # Notes
 
 ## Open questions
-The spec leaves these open. Each says what the lab does today.
-
-- **What becomes of a job that misses its deadline?** It runs on until it's finished, under its old deadline. It isn't dropped.
-- **May two jobs of one task run at once?** No. A job is ready once it has been released and the task's earlier jobs have finished. A job that waits behind another can still miss its own deadline.
-- **What if a job is preempted while it pays for a migration?** It still owes the rest. If it then moves again, it owes another whole cost on top.
-- **Which processor does a job get?** A running job keeps its own. Then, in order of deadline, a job that resumes gets the one that it last ran on, if that's free. The others get the lowest-numbered free ones, in order of deadline.
-- **Who may see a task set?** Only the member who saved it. Anyone who can reach the server may join.
-- **May ids show how busy the lab is?** They do. Sets and runs are numbered in one sequence for all members, so a gap in my ids tells me how many others were added, though not whose or what. Random ids would hide that, but would change the API.
-- **Should the lab's storage have a limit?** Only a member's sets and runs have one, which is some 300 MB with the largest sets. One address may join 600 times an hour. And the reply to a write that has an `idempotency-key` is kept for a day even if its set is deleted, so one member can add some megabytes a second. A lab that's open to strangers needs invitations, or a cap on members, and a rate limit on writes.
+None. The owner has settled the earlier ones, and the answers are under "Other rules".
 
 ## Rules that must always hold
 1. At every tick, the running jobs are the ready jobs with the earliest deadlines, and a tie goes to the lower task id. No processor idles while a ready job waits.
@@ -17,20 +9,31 @@ The spec leaves these open. Each says what the lab does today.
 3. A job that resumes on another processor does no work until it has paid the migration cost. No other job pays.
 4. Every deadline miss is reported exactly once, at the tick when the deadline passes with work remaining. A job that's on time is never reported.
 5. A run's timeline, summary and list of misses tell the same story, and one that's cut short never looks complete.
-6. A run that was accepted gets its summary, even if the server crashes.
-7. Nobody else can see or change my task sets and runs.
+6. A run that was accepted gets its summary, and a study its rows, even if the server crashes.
+7. Nobody else can see or change my task sets, runs and studies.
+8. If a study's row says `schedulable`, no run with that set, count and cost ever misses, however long it is.
+9. If a row says `misses`, such a run's first miss is at exactly `ticks`. Otherwise none comes up to and including `ticks`.
+10. A row's memory doesn't grow with how far it looks.
 
 ## Other rules
 - Every task releases its first job at tick 0. A deadline may be shorter or longer than the period, and shorter than the execution time.
-- A job that finishes exactly at its deadline is on time.
+- A job that finishes exactly at its deadline is on time. One that misses runs on until it's finished, under its old deadline.
+- Two jobs of one task never run at once. A job is ready once it has been released and the task's earlier jobs have finished. A job that waits behind another can still miss its own deadline.
+- A running job keeps its processor. Then, in order of deadline, a job that resumes gets the one that it last ran on, if that's free. The others get the lowest-numbered free ones, in order of deadline.
+- A job that's preempted while it pays for a migration still owes the rest. If it then moves again, it owes another whole cost on top.
 - A job's first start is never a migration, wherever the task's last job ran.
 - A deadline at the very end of a run is judged, and a later one isn't.
 - A timeline that's cut down by `from` and `until` has the misses after `from`, up to and including `until`. So neighboring parts never repeat one.
 - A task's worst response time and tardiness count only its jobs that finished during the run.
 - Utilization is summed exactly, and then rounded up to six places. Searches use that figure.
 - A set's hyperperiod is null if it's over 10^13 ticks. Such a set can still be run for a number of `ticks`. A search sorts it as the longest, and finds it by `hyperperiod = null` but not by `hyperperiod > 1000`.
-- A saved set or run can't be edited.
+- Anyone who can reach the server may join, and one address may join 600 times an hour.
+- Sets, runs and studies are each numbered in one sequence for all members, so a gap in my ids tells me how many others were added, though not whose or what.
+- A saved set, run or study can't be edited.
 - A run whose size is up to 100,000 has its summary as soon as it's added.
-- A member can have 10,000 task sets and 10,000 runs, and past those gets 409. They can have 100 summaries waiting, and each server sends them 4 timelines or downloads at once. Past those they get 429. A run that's deleted stops counting at once.
+- A study is always computed in the background, however small, and its rows appear together. A server computes one of a member's studies at a time, and their summaries don't wait for it.
+- A study adds no runs. A `max_ticks` of null is the same as leaving it out.
+- A member can have 10,000 task sets, 10,000 runs and 1,000 studies, and past those gets 409. They can have 100 summaries and studies waiting in all, and each server sends them 4 timelines or downloads at once. Past those they get 429. A run or a study that's deleted stops counting at once.
+- The reply to a write that has an `idempotency-key` is kept for a day, even if its set is deleted, and counts toward no limit.
 - If the database hangs, a request fails after about 30 seconds, even a timeline or a download.
 - A timeline or a download is cut off if it computes for 60 seconds without sending anything.
