@@ -1,6 +1,7 @@
 // Periodic tasks, and the figures that describe a set of them.
 import big { Nat }
 import json { Json }
+import ./dispatch { ProcessorCount }
 
 pub const max_tasks = 1_000
 
@@ -23,18 +24,50 @@ pub type Utilization = Decimal(6)
 // Returns the sum of each execution time over its period. The sum is exact and is then rounded up,
 // so three thirds make 1, and a set that's over a bound never seems to be within it.
 pub fn utilization(tasks: Tasks) -> Utilization {
-  var numerator = Nat.zero(), denominator = nat(1)
-  for task in tasks {
-    numerator = numerator.mul(nat(task.period)).add(denominator.mul(nat(task.execution_time)))
-    denominator = denominator.mul(nat(task.period))
-  }
+  var sum = Fraction.zero()
+  for task in tasks { sum.add(task.execution_time, task.period) }
 
-  millionths = numerator.mul(nat(1_000_000)).div_rem(denominator) else panic("no period is 0")
+  millionths =
+    sum.numerator.mul(nat(1_000_000)).div_rem(sum.denominator) else panic("no period is 0")
   whole = millionths.quotient.to_u64() else panic("the limits keep the sum within 10^18")
   Utilization.units(Int(whole) + Int(not millionths.remainder.is_zero()))
 }
 
-fn nat(number: Ticks) -> Nat { Nat.from_u64(u64(number)) }
+// Whether work arrives faster than it can be done, so that a miss must come. A task can only use
+// one processor at a time. Rounding up never takes a utilization past a whole number.
+pub fn is_overloaded(tasks: Tasks, processors: ProcessorCount) -> Bool {
+  utilization(tasks) > Utilization.units(processors * 1_000_000)
+    or tasks.any(task => task.execution_time > task.period)
+}
+
+// The Goossens–Funk–Baruah test, with no rounding. On m processors, the densities' sum can be up to
+// m - (m - 1) * the largest.
+pub fn is_within_bound(tasks: Tasks, processors: ProcessorCount) -> Bool {
+  var sum = Fraction.zero(), densest = tasks[0]
+  for task in tasks {
+    sum.add(task.execution_time, task.window())
+    if task.execution_time * densest.window() > densest.execution_time * task.window() {
+      densest = task
+    }
+  }
+
+  sum.add((processors - 1) * densest.execution_time, densest.window())
+  sum.numerator.compare(sum.denominator.mul(nat(processors))) <= 0
+}
+
+// A task's density is its execution time over this.
+fn Task.window(self) -> Ticks { min(@period, @deadline) }
+
+type Fraction { numerator: Nat, denominator: Nat }
+
+fn Fraction.zero() -> Fraction { Fraction { numerator: Nat.zero(), denominator: nat(1) } }
+
+fn Fraction.add(edit self, numerator: Size, denominator: Ticks) {
+  @numerator = @numerator.mul(nat(denominator)).add(@denominator.mul(nat(numerator)))
+  @denominator = @denominator.mul(nat(denominator))
+}
+
+fn nat(number: Size) -> Nat { Nat.from_u64(u64(number)) }
 
 // Returns the least common multiple of the periods, or none if that's longer than any run.
 pub fn hyperperiod(tasks: Tasks) -> RunTicks? {
