@@ -39,6 +39,27 @@ pub type Progress {
 
 pub fn Progress.new(task: Task) -> Progress { Progress { task, work_left: task.execution_time } }
 
+// A task's oldest unfinished job, with no mention of which job or tick it is. Its `age` is the time
+// since its release, and is negative if that's still to come. At a multiple of the period, the age
+// is the period times the number of earlier jobs that are unfinished.
+pub data TaskState {
+  age: Int,
+  work_left: Int,
+  owed: Int = 0,
+  last_processor: Processor? = none,
+  is_running: Bool = false,
+}
+
+pub fn Progress.state(self) -> TaskState {
+  TaskState {
+    age: @now - release_of(@task, @job),
+    work_left: @work_left,
+    owed: @owed,
+    last_processor: @last_processor,
+    is_running: @is_running,
+  }
+}
+
 pub fn Progress.is_ready(self) -> Bool {
   claim result == (@now >= (@job - 1) * @task.period)
 

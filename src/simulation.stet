@@ -3,7 +3,7 @@
 part simulation_terms
 
 import ./dispatch { ProcessorCount, has_prior_right, outranks }
-import ./progress { MigrationCost, Processor, Progress, due }
+import ./progress { MigrationCost, Processor, Progress, TaskState, due }
 import ./schedule
 import ./task_set { RunTicks, Tasks, Ticks }
 
@@ -58,7 +58,6 @@ pub fn Simulation.new(setup: Setup) -> Simulation {
 
 pub Simulation is Iterator {
   fn next(edit self) -> Span? {
-    // Those two add to what a job owes, which only the limit on a run's size keeps within an Int.
     claim never panics except [Progress.run_on, Progress.next_event]
     claim terminates
 
@@ -66,26 +65,46 @@ pub Simulation is Iterator {
     claim (result is none) == (schedule.end_of(old @spans) == @setup.ticks)
     claim @spans == if result is some(span) { old @spans + [span] } else { old @spans }
 
-    if @machine.now >= @machine.ticks { return none }
-    spec before = @machine.tasks
-    span = @machine.step()
-    prove schedule.shares_processors(@setup, span)
-    prove schedule.runs_earliest_deadlines(@setup, @spans, span)
-    proof placed_by_the_rules(@setup, @spans, before, span)
-    prove schedule.charges_migrations(@setup, @spans, span)
-    prove every id: JobId {
-      if schedule.work_left(@setup, @spans, id) > schedule.work_in(span, id)
-          and span.start < schedule.deadline(@setup, id) <= span.end {
-        schedule.is_job(@setup, id)
-          and id.job >= @machine.tasks[id.task - 1].job
-          and has_miss(span.misses, id.task - 1, id.job)
-      }
-    }
-
-    prove schedule.reports_misses(@setup, @spans, span)
-    @spans = proof_only(@spans + [span])
-    span
+    @next_by(@machine.ticks)
   }
+}
+
+pub fn Simulation.now(self) -> Int { @machine.now }
+
+// Returns all that the rest of the schedule depends on, besides the setup.
+pub fn Simulation.state(self) -> List<TaskState> { @machine.tasks.map(task => task.state()) }
+
+// Returns the next span, which ends by `tick`, or none once that or the run's end has come.
+pub fn Simulation.next_by(edit self, tick: Int) -> Span? {
+  // Those two add to what a job owes, which only the limit on a run's size keeps within an Int.
+  claim never panics except [Progress.run_on, Progress.next_event]
+  claim terminates
+
+  claim @setup == old @setup
+  claim (result is none) == (schedule.end_of(old @spans) >= min(tick, @setup.ticks))
+  claim if result is some(span) { span.end <= tick }
+  claim @spans == if result is some(span) { old @spans + [span] } else { old @spans }
+
+  until = min(tick, @machine.ticks)
+  if @machine.now >= until { return none }
+  spec before = @machine.tasks
+  span = @machine.step(until)
+  prove schedule.shares_processors(@setup, span)
+  prove schedule.runs_earliest_deadlines(@setup, @spans, span)
+  proof placed_by_the_rules(@setup, @spans, before, span)
+  prove schedule.charges_migrations(@setup, @spans, span)
+  prove every id: JobId {
+    if schedule.work_left(@setup, @spans, id) > schedule.work_in(span, id)
+        and span.start < schedule.deadline(@setup, id) <= span.end {
+      schedule.is_job(@setup, id)
+        and id.job >= @machine.tasks[id.task - 1].job
+        and has_miss(span.misses, id.task - 1, id.job)
+    }
+  }
+
+  prove schedule.reports_misses(@setup, @spans, span)
+  @spans = proof_only(@spans + [span])
+  span
 }
 
 type Machine {
@@ -98,11 +117,11 @@ type Machine {
   claim every task in @tasks { task.now == @now }
   claim dispatch.have_run_within(@tasks, @processors)
 
-fn Machine.step(edit self) -> Span {
-  proved require @now < @ticks
+fn Machine.step(edit self, until: Int) -> Span {
+  proved require @now < until <= @ticks
 
   // Each span begins where the last ended, so every tick is in just one.
-  claim result.start == old @now < @now == result.end and @now <= @ticks
+  claim result.start == old @now < @now == result.end and @now <= until
 
   // The setup stays as it was.
   claim @processors == old @processors
@@ -179,7 +198,7 @@ fn Machine.step(edit self) -> Span {
   start = @now
   assigned = dispatch.assign(@tasks, @processors)
   (turns, preempted) = switch_jobs(edit @tasks, assigned, @migration_cost)
-  end = next_event(@tasks, @ticks)
+  end = next_event(@tasks, until)
   (finished, misses) = advance_all(edit @tasks, end)
   @now = end
   Span { start, end, turns, preempted, finished, misses }
@@ -212,11 +231,11 @@ fn switch_jobs(
   (turns, preempted)
 }
 
-fn next_event(tasks: [Progress], end_of_run: Int) -> Int {
-  claim result <= end_of_run and every task in tasks { result <= task.next_event_time() }
-  claim result == end_of_run or any task in tasks { result > task.now }
+fn next_event(tasks: [Progress], until: Int) -> Int {
+  claim result <= until and every task in tasks { result <= task.next_event_time() }
+  claim result == until or any task in tasks { result > task.now }
 
-  var earliest = end_of_run
+  var earliest = until
   for task in tasks { earliest = min(earliest, task.next_event()) }
   earliest
 }

@@ -39,6 +39,33 @@ test "so are those of sets whose jobs often migrate" {
   expect migrations > 1_000
 }
 
+test "stopping at each tick changes nothing" {
+  for setup in model.busy_runs().first_items(50) {
+    var simulation = Simulation(setup)
+    history = model.history_of(setup)
+    for tick in 1..=setup.ticks {
+      span = simulation.next_by(tick) else panic("the run has this tick")
+      expect simulation.now() == tick and simulation.next_by(tick) is none
+      expect span.turns == history.ticks[tick - 1]
+      expect span.misses == history.misses.filter(miss => miss.tick == tick)
+    }
+
+    expect simulation.next_by(setup.ticks + 1) is none
+  }
+}
+
+test "the state has each task's oldest unfinished job" {
+  // Task 3 was preempted on P1 at tick 4, and has paid half of the cost of moving to P2.
+  tasks = [task(4, 2, 2), task(20, 5, 6), task(20, 4, 8)]
+  var simulation = Simulation(Setup { tasks, processors: 2, migration_cost: 2, ticks: 20 })
+  while simulation.next_by(6) is not none {}
+  expect simulation.state() == [
+    TaskState { age: -2, work_left: 2 },
+    TaskState { age: -14, work_left: 5 },
+    TaskState { age: 6, work_left: 2, owed: 1, last_processor: 2, is_running: true },
+  ]
+}
+
 test "Dhall's effect: two light tasks make a heavy one miss" {
   tasks = [task(10, 2), task(10, 2), task(11, 10)]
   expect misses_of(Setup { tasks, processors: 2, migration_cost: 0, ticks: 11 })
