@@ -5,6 +5,7 @@ import ./simulation { JobId, Miss, Setup, Turn }
 import ./summary { Summary, TaskSummary }
 import ./task_set { Task }
 import ./timeline { Row }
+import ./verdict { Outcome }
 
 // ## Small runs, to generate
 
@@ -204,4 +205,51 @@ fn summary_of_task(task: Int, history: History) -> TaskSummary {
     worst_response_time: jobs.filter_map(job => (try job.finished_at) - job.release).max(),
     worst_tardiness: jobs.filter_map(job => max((try job.finished_at) - job.deadline, 0)).max(),
   }
+}
+
+// ## What a study should find
+
+// For one task: how many jobs are unfinished, and the oldest one's work left, unpaid cost, last
+// processor and whether it ran in the tick before.
+data Backlog { count: Int, oldest: (Int, Int, Int?, Bool)? }
+
+fn backlogs_at(setup: Setup, jobs: [Job], tick: Int) -> List<Backlog> {
+  List.filled_by(setup.tasks.size, index => {
+    left = jobs.filter(job => job.id.task == index + 1 and job.release < tick and job.work_left > 0)
+    job = left.first() else return Backlog { count: 0, oldest: none }
+    oldest = (job.work_left, job.owed, job.last_processor, job.last_tick == tick - 1)
+    Backlog { count: left.size, oldest }
+  })
+}
+
+// Keeps the state at every multiple of the hyperperiod.
+pub fn outcome_of(setup: Setup) -> Outcome {
+  var jobs = all_jobs(setup)
+  var seen: List<(Int, List<Backlog>)> = [(0, backlogs_at(setup, jobs, 0))]
+  for tick in 1..=setup.ticks {
+    _ = run_tick(edit jobs, tick - 1, setup)
+    if jobs.any(job => job.deadline == tick and job.work_left > 0) {
+      return Outcome { verdict: :misses, ticks: tick }
+    }
+
+    if setup.tasks.any(task => tick % task.period != 0) { continue }
+    state = backlogs_at(setup, jobs, tick)
+    for (earlier, its_state) in seen {
+      if its_state == state {
+        return Outcome { verdict: :schedulable, ticks: tick, repeats_from: earlier }
+      }
+    }
+
+    seen.push((tick, state))
+  }
+
+  var length = 1  // Every period divides this.
+  for task in setup.tasks {
+    if length % task.period != 0 { length *= task.period }
+  }
+
+  work = setup.tasks.sum(task => length / task.period * task.execution_time)
+  must_miss = work > setup.processors * length
+    or setup.tasks.any(task => task.execution_time > task.period)
+  Outcome { verdict: if must_miss { :overloaded } else { :undecided }, ticks: setup.ticks }
 }

@@ -19,11 +19,21 @@ pub fn PacedRun.next(edit self) -> Span? {
     schedule.is_whole_run(@simulation.setup, @simulation.spans)
   }
 
+  @pace()
+  @simulation.next()
+}
+
+// Like `next`, but it goes no further than `tick`.
+pub fn PacedRun.next_by(edit self, tick: Int) -> Span? {
+  @pace()
+  @simulation.next_by(tick)
+}
+
+fn PacedRun.pace(edit self) {
   if @in_batch == @batch_size {
     @in_batch = 0
     if not tasks.yield_now() { fail error.unavailable("the simulation was canceled") }
   }
 
   @in_batch += 1
-  @simulation.next()
 }

@@ -1,0 +1,72 @@
+import random
+import ./model { SmallRun }
+import ./task_set { Task }
+import ./summary
+
+test "a verdict is the model's" (run: SmallRun) {
+  expect judge(run.setup()) == model.outcome_of(run.setup())
+}
+
+// These nearly fill their processors and have long deadlines, so some take a while to settle.
+fn tight_setups(count: Size) -> List<Setup> {
+  periods = [2, 3, 4, 6, 12]
+  var rng = random.new(3)
+  List.filled_by(count, _ => {
+    processors = 2 + rng.below(3)
+    var tasks = List<Task>(), room = 12 * processors + rng.below(2)  // in twelfths
+    for _ in 0..10 {
+      period = periods[rng.below(periods.size)]
+      execution_time = 1 + rng.below(period)
+      if execution_time * 12 / period > room { continue }
+      room -= execution_time * 12 / period
+      tasks.push(Task { period, execution_time, deadline: period + rng.below(4 * period) })
+    }
+
+    Setup { tasks, processors, migration_cost: rng.below(3) / 2, ticks: 240 }
+  })
+}
+
+test "so is that of a set that takes a while to settle, wherever the limit falls" {
+  var late_starts = 0, long_cycles = 0
+  for setup in tight_setups(400) {
+    expected = model.outcome_of(setup)
+    expect judge(setup) == expected
+
+    // A repeat just inside the limit is one that the watch hasn't noticed yet.
+    for ticks in max(expected.ticks - 1, 1)..expected.ticks + 26 by 5 {
+      expect judge(Setup { ..setup, ticks }) == model.outcome_of(Setup { ..setup, ticks })
+    }
+
+    expect judge(Setup { ..setup, ticks: expected.ticks }) == expected
+    if expected.repeats_from is some(from) {
+      if from > 24 { late_starts += 1 }
+      if expected.ticks - from > 12 { long_cycles += 1 }
+    }
+  }
+
+  expect late_starts >= 10 and long_cycles >= 10
+}
+
+test "a much longer run bears out each verdict" {
+  var seen = Set<Verdict>()
+  for setup in tight_setups(400) {
+    outcome = judge(setup)
+    first_miss = summary.summarize(Setup { ..setup, ticks: 5_000 }).first_miss_tick
+    seen.add(outcome.verdict)
+    match outcome.verdict {
+      :schedulable => expect first_miss is none
+      :misses => expect first_miss == outcome.ticks
+      :overloaded => expect first_miss is some(tick) and tick > outcome.ticks
+      :undecided => expect first_miss is none or (first_miss is some(tick) and tick > outcome.ticks)
+    }
+  }
+
+  expect seen.size == Verdict.all.size
+}
+
+test "a job that runs through many hyperperiods has a new state at each" {
+  tasks = [Task { period: 1, execution_time: 1_000, deadline: 5_000 }]
+  setup = Setup { tasks, processors: 1, migration_cost: 0, ticks: 5_004 }
+  expect judge(setup) == Outcome { verdict: :overloaded, ticks: 5_004 }
+  expect judge(Setup { ..setup, ticks: 5_005 }) == Outcome { verdict: :misses, ticks: 5_005 }
+}
