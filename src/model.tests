@@ -249,7 +249,7 @@ pub fn outcome_of(setup: Setup) -> Outcome {
   }
 
   work = setup.tasks.sum(task => length / task.period * task.execution_time)
-  must_miss = work > setup.processors * length
-    or setup.tasks.any(task => task.execution_time > task.period)
+  must_miss =
+    work > setup.processors * length or setup.tasks.any(task => task.execution_time > task.period)
   Outcome { verdict: if must_miss { :overloaded } else { :undecided }, ticks: setup.ticks }
 }

@@ -68,6 +68,18 @@ pub fn is_within(setup: Setup, size: Int) -> Bool {
   task_set.job_count(setup.tasks, setup.ticks) <= size / (setup.tasks.size + setup.processors)
 }
 
+// Returns `setup.ticks`, or if that run would be too large, the most ticks that aren't. One tick
+// never is.
+pub fn longest_accepted(setup: Setup) -> RunTicks {
+  var accepted: RunTicks = 1, refused: Int = setup.ticks + 1
+  while accepted + 1 < refused {
+    ticks = (accepted + refused) / 2
+    if is_within(Setup { ..setup, ticks }, max_size) { accepted = ticks } else { refused = ticks }
+  }
+
+  accepted
+}
+
 fn add(member: SignedIn<Text>, edit tx: Tx, id: Int, new: NewRun) -> Created<Run> {
   claim if succeeds {
     any summaries.begin(_, _, run_id, _) returned _ { run_id == result.value.id }
