@@ -27,3 +27,12 @@ Runs is tables.OfMember {
 }
 
 pub fn runs(member: auth.Owner) -> sql.Writable<Runs> { Runs.writable(member) }
+
+pub type Studies {}
+
+Studies is tables.OfMember {
+  name = "study"
+  member_column = "member_id"
+}
+
+pub fn studies(member: auth.Owner) -> sql.Writable<Studies> { Studies.writable(member) }

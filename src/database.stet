@@ -52,5 +52,23 @@ pub Migrations is db.Schema {
     jobs_sql.create_calls_table,
     db.step("add_run_summary", "alter table run add column summary jsonb"),
     db.step("add_run_summary_job", "alter table run add column summary_job text").ignorable(),
+    db.step(
+      "create_study",
+      """
+        create table study (
+          id bigserial primary key,
+          member_id text not null,
+          task_set_id bigint not null,
+          migration_cost bigint not null,
+          min_processors integer not null,
+          max_processors integer not null,
+          max_ticks bigint not null,
+          job text,
+          findings jsonb,
+          foreign key (member_id, task_set_id) references task_set (member_id, id) on delete cascade);
+        create index study_by_member on study (member_id, id);
+        create index study_by_task_set on study (member_id, task_set_id, id)
+        """,
+    ).ignorable(),
   ]
 }

@@ -18,6 +18,7 @@ import ./miss_sheet
 import ./runs
 import ./saved_sets
 import ./search
+import ./studies
 import ./summaries
 import ./timeline_page
 
@@ -30,6 +31,7 @@ fn add_routes(edit router: http.Router<Text>) {
   summaries.add_routes(edit router)
   timeline_page.add_routes(edit router)
   miss_sheet.add_routes(edit router)
+  studies.add_routes(edit router)
   router.health("/healthz", () => true)
 }
 

@@ -580,9 +580,132 @@ test "so are those of sets whose jobs often migrate" {
   })
 }
 
+// ## Studies
+
+// `more` has any other fields, each after a comma.
+fn add_study(
+  member: TestClient,
+  set_id: Int,
+  from: Int = 1,
+  to: Int = 3,
+  more: Str = "",
+  cost: Int = 0,
+) -> Reply {
+  body = "\{\"migration_cost\":{cost},\"min_processors\":{from},\"max_processors\":{to}{more}}"
+  member.post("/task-sets/{set_id}/studies", body)
+}
+
+fn finished_study(member: TestClient, id: Int) -> Reply {
+  expect becomes_true(2h, () => member.get("/studies/{id}").status() == 200)
+  member.get("/studies/{id}")
+}
+
+// On two processors, this is clean for seven hyperperiods.
+const late_miss: [(Int, Int, Int)] = [(4, 3, 8), (4, 3, 8), (4, 3, 8)]
+
+const late_miss_rows: Text =
+  `[{"processors":1,"verdict":"misses","ticks":8,"repeats_from":null,"within_bound":false},`
+    + `{"processors":2,"verdict":"misses","ticks":32,"repeats_from":null,"within_bound":false},`
+    + `{"processors":3,"verdict":"schedulable","ticks":4,"repeats_from":0,"within_bound":false}]`
+
+test "a study has a row for each count, even after a crash, and adds no runs" {
+  with_server(() => {
+    ann = sign_up("ann")
+    _ = save_set(ann, "Dhall", dhall)
+    _ = save_set(ann, "Late", late_miss)
+    fields = `"id":1,"task_set_id":2,"migration_cost":0,"min_processors":1,"max_processors":3,`
+      + `"max_ticks":10000000000000`
+
+    added = add_study(ann, 2)
+    expect added.status() == 201 and added.body == "\{{fields}}"
+    kill()
+    expect test_db.rows("select id from study where findings is null").size == 1
+    start([])
+
+    expect finished_study(ann, 1).body
+      == "\{{fields},\"rows\":{late_miss_rows},\"fewest_processors\":3}"
+    expect ann.get("/studies").json_at("items") == "[\{{fields}}]"
+    expect ann.get("/runs").int_at("items.size") == 0
+  })
+}
+
+test "a study keeps to its cost and its max_ticks" {
+  with_server(() => {
+    ann = sign_up("ann")
+    _ = save_set(ann, "Moving", [(4, 3, 4), (4, 3, 8), (2, 1, 2)])
+    _ = add_study(ann, 1, 2, 2, `,"max_ticks":null`, cost: 2)
+    _ = add_study(ann, 1, 2, 2, `,"max_ticks":15`, cost: 2)
+
+    (whole, short) = (finished_study(ann, 1), finished_study(ann, 2))
+    expect whole.text_at("rows.0.verdict") == "misses" and whole.int_at("rows.0.ticks") == 16
+    expect short.text_at("rows.0.verdict") == "undecided" and short.int_at("rows.0.ticks") == 15
+    expect short.int_at("max_ticks") == 15 and short.json_at("fewest_processors") == "null"
+  })
+}
+
+test "a study is refused if a number is out of range, or it hasn't 1 to 8 counts" {
+  with_server(() => {
+    ann = sign_up("ann")
+    _ = save_set(ann, "Late", late_miss)
+    for (from, to) in [(3, 2), (1, 9), (0, 1), (256, 257)] {
+      expect add_study(ann, 1, from, to).status() == 400
+    }
+
+    for more in [`,"max_ticks":0`, `,"max_ticks":10000000000001`, `,"ticks":5`] {
+      expect add_study(ann, 1, more: more).status() == 400
+    }
+
+    for cost in [-1, 1_000_000_001] { expect add_study(ann, 1, cost: cost).status() == 400 }
+    expect ann.post("/task-sets/1/studies", `{"min_processors":1,"max_processors":1}`).status()
+      == 400
+    expect add_study(ann, 2).status() == 404
+    expect ann.get("/studies").int_at("items.size") == 0
+
+    expect add_study(ann, 1, 249, 256, cost: 1_000_000_000).status() == 201
+    expect finished_study(ann, 1).int_at("rows.size") == 8
+  })
+}
+
+test "a study is deleted by itself, or with its task set" {
+  with_server(() => {
+    ann = sign_up("ann")
+    for set_id in 1..=2 {
+      _ = save_set(ann, "Late", late_miss)
+      for _ in 0..2 { _ = add_study(ann, set_id) }
+    }
+
+    expect ann.delete("/studies/1").status() == 204 and ann.delete("/studies/1").status() == 404
+    expect ann.get("/studies?task_set_id=1").int_at("items.size") == 1
+    expect ann.delete("/task-sets/2").status() == 204
+    for id in [1, 3, 4] { expect ann.get("/studies/{id}").status() == 404 }
+    expect ann.get("/studies").int_at("items.size") == 1
+    expect finished_study(ann, 2).json_at("rows") == late_miss_rows
+  })
+}
+
+test "whatever fails, a study that was accepted gets all of its rows" {
+  set_time_limit(120s)
+  with_server(() => {
+    ann = sign_up("ann")
+    _ = save_set(ann, "Late", late_miss)
+    reply = simulate(() => {
+      added = add_study(ann, 1)
+      wait(1s)  // The rows are computed and saved in this time.
+      added
+    })
+
+    expect becomes_true(10m, () => ann.get("/studies").status() == 200)
+    saved = ann.get("/studies")
+    expect saved.int_at("items.size") == 1 or reply.end is not :status(201)
+    for i in 0..saved.int_at("items.size") {
+      expect finished_study(ann, saved.int_at("items.{i}.id")).json_at("rows") == late_miss_rows
+    }
+  })
+}
+
 // ## Quotas
 
-// Saving a set named Filler then leaves its member with 9,999 sets and as many runs.
+// Saving a set named Filler then leaves its member with 9,999 sets, as many runs and 999 studies.
 const create_filler: Sql = """
   create function fill() returns trigger language plpgsql as $$ begin
     insert into task_set (member_id, name, task_count, utilization, tasks)
@@ -590,19 +713,25 @@ const create_filler: Sql = """
     from generate_series(1, 9998);
     insert into run (member_id, task_set_id, processors, migration_cost, ticks)
     select member_id, id, 1, 0, 1 from task_set;
+    insert into study (member_id, task_set_id, migration_cost, min_processors, max_processors, max_ticks)
+    select member_id, id, 0, 1, 1, 1 from task_set limit 999;
     return null;
   end $$;
   create trigger filler after insert on task_set
   for each row when (new.name = 'Filler') execute function fill()
   """
 
-test "when two requests want a member's last place for a set or a run, only one gets it" {
+test "when two requests want a member's last place for a set, a run or a study, only one gets it" {
   test_db.run(main, database.Migrations.steps, inserts: [create_filler], () => {
     ann = sign_up("ann")
     _ = save_set(ann, "Filler", dhall)
     expect tasks.map_index(2, _ => save_set(ann, "Last", dhall).status()).sorted() == [201, 409]
     expect tasks.map_index(2, _ => add_run(ann, 1).status()).sorted() == [201, 409]
-    expect save_set(sign_up("bo"), "First", dhall).status() == 201
+    expect tasks.map_index(2, _ => add_study(ann, 1).status()).sorted() == [201, 409]
+
+    bo = sign_up("bo")
+    first = save_set(bo, "First", dhall)
+    expect first.status() == 201 and add_study(bo, first.int_at("id")).status() == 201
   })
 }
 
@@ -733,6 +862,8 @@ fn body_for(method: Str, pattern: Str, name: Str) -> Text {
     ("POST", "/task-sets") =>
       `{"name":"One","tasks":[{"period":1,"execution_time":1,"deadline":1}]}`
     ("POST", "/task-sets/:id/runs") => `{"processors":1,"migration_cost":0}`
+    ("POST", "/task-sets/:id/studies") =>
+      `{"migration_cost":0,"min_processors":1,"max_processors":1}`
     else => ""
   }
 }
@@ -748,9 +879,15 @@ test "no route leaves its caller waiting, at whichever step the database hangs" 
         member = sign_up(name)
         set_id = save_set(member, "Dhall", dhall).int_at("id")
         run_id = add_run(member, set_id).int_at("id")
-        path =
-          pattern.replace(":id", "{if pattern.starts_with("/runs") { run_id } else { set_id }}")
+        id = if pattern.starts_with("/studies") {
+          add_study(member, set_id).int_at("id")
+        } else if pattern.starts_with("/runs") {
+          run_id
+        } else {
+          set_id
+        }
 
+        path = pattern.replace(":id", "{id}")
         body = body_for(method, pattern, name)
         reply = call_with_hang(member, method, path, body, round_trip * steps)
         is_unsure = method != "GET" and reply.contains("it may have been done")
@@ -783,6 +920,33 @@ test "another member's run seems not to exist" {
   })
 }
 
+test "another member's study seems not to exist" {
+  with_server(() => {
+    members = [sign_up("ann"), sign_up("bo")]
+    for member in members { _ = save_set(member, "Late", late_miss) }
+    ids = tasks.map_index(2, who => add_study(members[who], who + 1).int_at("id"))
+
+    _ = tasks.map_index(2, who => {
+      (member, other) = (members[who], 1 - who)
+      for route in [""] {
+        path = "/studies/{ids[other]}{route}"
+        expect member.get(path).status() == 404 and anonymous().get(path).status() == 401
+        expect member.get(path).body == member.get("/studies/999{route}").body
+      }
+
+      expect add_study(member, other + 1).status() == 404
+      expect member.delete("/studies/{ids[other]}").status() == 404
+      expect member.get("/studies?task_set_id={other + 1}").int_at("items.size") == 0
+    })
+
+    for who, member in members {
+      listed = member.get("/studies")
+      expect listed.int_at("items.size") == 1 and listed.int_at("items.0.id") == ids[who]
+      expect finished_study(member, ids[who]).json_at("rows") == late_miss_rows
+    }
+  })
+}
+
 test "members who use their runs at the same time each reach just their own" {
   with_server(() => {
     members = [sign_up("ann"), sign_up("bo"), sign_up("cy")]
@@ -810,7 +974,8 @@ test "members who use their runs at the same time each reach just their own" {
   })
 }
 
-// Ids count everyone's sets and runs (see NOTES.md), so Ann uses up as many in both worlds.
+// Ids count everyone's sets, runs and studies (see NOTES.md), so Ann uses up as many in both
+// worlds.
 test "a member with runs of their own can't tell what another has" {
   set_time_limit(5m)
   two_worlds.run(with_server, worlds => {
@@ -819,9 +984,14 @@ test "a member with runs of their own can't tell what another has" {
     _ = worlds.secretly_either(
       owner: ann,
       outsiders: [bo, anonymous()],
-      () => add_run(ann, save_set(ann, "Moving", migrating).int_at("id"), cost: 2),
+      () => {
+        set_id = save_set(ann, "Moving", migrating).int_at("id")
+        _ = add_study(ann, set_id)
+        add_run(ann, set_id, cost: 2)
+      },
       () => {
         set_id = save_set(ann, "Deleted", dhall).int_at("id")
+        _ = add_study(ann, set_id)
         run = add_run(ann, set_id)
         expect ann.delete("/task-sets/{set_id}").status() == 204
         run
@@ -829,11 +999,13 @@ test "a member with runs of their own can't tell what another has" {
     )
 
     _ = add_run(bo, 1, processors: 1)
+    _ = finished_study(bo, add_study(bo, 1).int_at("id"))
     worlds.also_get([
       "/?limit=1",
       "/runs?limit=1",
       "/runs?task_set_id=2",
       "/runs/2/timeline?until=21",  // Ann's run has 20 ticks.
+      "/studies?task_set_id=2",
       "/task-sets?limit=1&sort=utilization",
       "/task-sets?filter={"name = 'Moving' or id = 2".percent_encode()}",
     ])
@@ -847,9 +1019,12 @@ fn set_up_member(name: Str) -> Customer {
   scale = if name == access_test.names[0] { 7_654_321 } else { 8_912_347 }
   scaled = dhall.map(((period, time, deadline)) => (period * scale, time * scale, deadline * scale))
   for _ in 0..2 {
-    _ = add_run(member, save_set(member, name, scaled).int_at("id"))
+    set_id = save_set(member, name, scaled).int_at("id")
+    _ = add_run(member, set_id)
+    _ = finished_study(member, add_study(member, set_id, cost: scale).int_at("id"))
   }
 
+  _ = member.get("/studies?after={member.get("/studies?limit=1").text_at("next")}")
   _ = member.get("/runs?after={member.get("/runs?limit=1").text_at("next")}")
   _ = member.get("/task-sets?after={member.get("/task-sets?limit=1").text_at("next")}")
   _ = search_for(member, "task_count > 1", "-utilization")

@@ -1,5 +1,6 @@
 // What a study finds: a verdict for each processor count in its range.
 import json { Json }
+import sql { Row }
 import ./dispatch { ProcessorCount }
 import ./progress { MigrationCost }
 import ./runs
@@ -7,7 +8,7 @@ import ./simulation { Setup }
 import ./task_set { RunTicks, Tasks }
 import ./verdict { Verdict }
 
-pub data Study {
+pub data Study is Json, Row {
   id: Int,
   task_set_id: Int,
   migration_cost: MigrationCost,
@@ -33,7 +34,13 @@ pub StudyRow is Json {
 pub fn Study.rows(self, tasks: Tasks) -> List<StudyRow> {
   var rows = List<StudyRow>()
   for processors in @min_processors..=@max_processors {
-    wanted = Setup { tasks, processors, migration_cost: @migration_cost, ticks: @max_ticks }
+    wanted = Setup {
+      tasks: copy tasks,
+      processors,
+      migration_cost: @migration_cost,
+      ticks: @max_ticks,
+    }
+
     outcome = verdict.judge(Setup { ..wanted, ticks: runs.longest_accepted(wanted) })
     rows.push(StudyRow {
       processors,

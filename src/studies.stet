@@ -1,0 +1,137 @@
+// The routes for studies, and the queue that computes their rows.
+import error
+import format
+import json { Json }
+import sql { Row }
+import tasks
+import server/auth
+import server/db { Page, Tx }
+import server/http { Created, SignedIn }
+import server/jobs
+import server/jobs_sql
+import server/owned
+import server/row
+import server/verbs { Verbs }
+import ./access
+import ./dispatch { ProcessorCount }
+import ./progress { MigrationCost }
+import ./saved_sets
+import ./study { Study, StudyRow }
+import ./task_set { RunTicks, Tasks }
+
+const max_studies_per_member = 1_000
+const max_counts = 8
+
+pub fn add_routes(edit router: http.Router<Text>) {
+  router.change("POST /task-sets/:id/studies", add)
+  router.read("GET /studies", list)
+  router.query("GET /studies/:id", show)
+  router.change("DELETE /studies/:id", delete)
+  router.background(work)
+}
+
+// Each job holds a study's id. A study can take minutes, so summaries have a queue of their own.
+data Waiting {}
+
+Waiting is jobs_sql.Queue<auth.Owner> {
+  name = "studies"
+  Value = Int
+}
+
+data NewStudy is Json {
+  migration_cost: MigrationCost,
+  min_processors: ProcessorCount,
+  max_processors: ProcessorCount,
+  max_ticks: RunTicks? = none,
+}
+
+fn add(member: SignedIn<Text>, edit tx: Tx, id: Int, new: NewStudy) -> Created<Study> {
+  _ = saved_sets.find(edit tx, member.owner(), id)
+  error.check(
+    new.min_processors <= new.max_processors < new.min_processors + max_counts,
+    "The range from min_processors to max_processors has to hold 1 to {max_counts} counts.",
+  )
+
+  studies = access.studies(member.owner())
+  if row.required(tx.one<Int>("select count(*) from {studies}")) >= max_studies_per_member {
+    fail error.conflict("You have too many studies. Delete one first.", code: "too_many_studies")
+  }
+
+  added = row.required(tx.execute_one<Study>("""
+    insert into {studies} (task_set_id, migration_cost, min_processors, max_processors, max_ticks)
+    values ({id}, {new.migration_cost}, {new.min_processors}, {new.max_processors},
+      {new.max_ticks else task_set.max_run_ticks})
+    returning *
+    """))
+
+  // This is in the same transaction, so that a crash can't lose the study's rows.
+  job_id = Waiting {}.add_and_get_id(edit tx, member.owner(), added.id)
+  tx.execute("update {studies} set job = {job_id} where id = {added.id}")
+  Created(added)
+}
+
+// Most studies are over in a moment, and some take minutes. There's room for several members', so
+// that a few long ones don't keep the rest waiting. A study has up to eight rows, and a row may go
+// through the largest run four times, which is some 15 minutes in all.
+fn work() {
+  options = jobs.Options {
+    give_up: :not_ever,
+    max_concurrent: 4,
+    max_concurrent_per_owner: 1,
+    try_timeout: 12h,
+    limits: tasks.Limits { cpu: :total(2h) },
+  }
+
+  Waiting {}.run(:exact, compute, save, options)
+}
+
+// Returns none if the study has been deleted.
+fn compute(member: auth.Owner, job: jobs.Job<Int>) -> List<StudyRow>? {
+  opened = try db.snapshot(tx => open(edit tx, member, job.value))
+  opened.study.rows(opened.tasks)
+}
+
+fn save(member: auth.Owner, edit tx: Tx, id: Int, computed: List<StudyRow>?) {
+  rows = computed else return
+  tx.execute("update {access.studies(member)} set findings = {json.AsText(rows)} where id = {id}")
+}
+
+data Stored is Row { study: Study, findings: json.AsText<List<StudyRow>>? }
+
+data Opened { study: Study, tasks: Tasks }
+
+fn open(edit tx: Tx, member: auth.Owner, id: Int) -> Opened? {
+  found = try tx.find<Study>(access.studies(member), id)
+  Opened { study: found, tasks: saved_sets.find(edit tx, member, found.task_set_id).tasks.value }
+}
+
+data Filter is http.Query { task_set_id: Int? = none }
+
+fn list(member: SignedIn<Text>, filter: Filter, paging: owned.Wanted<100>) -> Page<Study> {
+  var studies = access.studies(member.owner()).read_only()
+  if filter.task_set_id is some(id) { studies = studies.where("task_set_id = {id}") }
+  db.page<Study>(studies, "id", paging.page())
+}
+
+data Finished {
+  study: format.Flat<Study>,
+  rows: List<StudyRow>,
+  fewest_processors: ProcessorCount?,
+}
+
+Finished is Json { writes_null = true }
+
+// Someone else's study gets 404, as if it didn't exist.
+fn show(member: SignedIn<Text>, edit tx: Tx, id: Int) -> http.Response {
+  stored = error.found(tx.find<Stored>(access.studies(member.owner()), id))
+  findings = stored.findings else return http.json(202, `{"status":"computing"}`)
+  http.json(200, json.encode(Finished {
+    study: format.Flat(stored.study),
+    rows: findings.value,
+    fewest_processors: study.fewest_processors(findings.value),
+  }))
+}
+
+fn delete(member: SignedIn<Text>, edit tx: Tx, id: Int) {
+  tx.must_change("delete from {access.studies(member.owner())} where id = {id}")
+}
