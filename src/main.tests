@@ -767,36 +767,81 @@ test "a run that's deleted, by itself or with its set, no longer counts as waiti
   })
 }
 
-type Pick = Int where 0 <= it <= 2
-type Step = add_small(Pick) | add_large(Pick) | delete_run(Pick) | delete_set(Pick)
-type Steps = List<Step> where it.size <= 10
+// Nor can any study's rows be saved.
+const refuse_findings: Sql = "alter table study add check (findings is null)"
 
-// The quota counts jobs, so one too many refuses a member wrongly, and one too few loses a summary.
-fn expect_a_job_for_each_waiting_run() {
-  expect test_db.rows("select owner, value from st_jobs order by value")
-    == test_db.rows("select member_id, id::text from run where summary is null order by 2")
+test "waiting studies and summaries share a limit, and a deleted study stops counting at once" {
+  set_time_limit(120s)
+  test_db.run(main, database.Migrations.steps, inserts: [refuse_summaries, refuse_findings], () => {
+    (ann, bo) = (sign_up("ann"), sign_up("bo"))
+    for owner in [ann, ann, bo] { _ = save_set(owner, "Dhall", dhall) }
+    for _ in 0..2 { expect add_wide_run(ann, 2).status() == 201 }
+    for _ in 0..97 { expect add_study(ann, 1).status() == 201 }
+    waiting = ann.get("/studies/97")
+    expect waiting.status() == 202 and waiting.body == ann.get("/runs/1/summary").body
+
+    (run, study) = tasks.all(() => add_wide_run(ann, 2).status(), () => add_study(ann, 2).status())
+    expect [run, study].sorted() == [201, 429]
+    expect add_study(ann, 2).text_at("code") == "too_many_waiting"
+    expect add_wide_run(ann, 2).text_at("code") == "too_many_waiting"
+    expect add_run(ann, 2).status() == 201 and add_study(bo, 3).status() == 201
+
+    expect ann.delete("/studies/50").status() == 204
+    expect add_wide_run(ann, 2).status() == 201 and add_study(ann, 2).status() == 429
+    expect ann.delete("/runs/1").status() == 204
+    expect add_study(ann, 2).status() == 201 and add_study(ann, 2).status() == 429
+
+    expect ann.delete("/task-sets/1").status() == 204
+    for _ in 0..2 { expect add_study(ann, 2).status() == 201 }
+  })
 }
 
-test "whatever is added or deleted, the queue has just the runs that await a summary" (
+type Pick = Int where 0 <= it <= 2
+
+type Step =
+  | add_small(Pick)
+  | add_large(Pick)
+  | add_study(Pick)
+  | delete_run(Pick)
+  | delete_study(Pick)
+  | delete_set(Pick)
+
+type Steps = List<Step> where it.size <= 10
+
+// The quota counts jobs, so one too many refuses a member wrongly, and one too few loses a result.
+fn expect_a_job_for_each_that_waits() {
+  expect test_db.rows("select queue, owner, value from st_jobs order by queue, value")
+    == test_db.rows("""
+      select 'summaries', member_id, id::text from run where summary is null
+      union all select 'studies', member_id, id::text from study where findings is null
+      order by 1, 3
+      """)
+}
+
+test "whatever is added or deleted, the queues have just the runs and studies that are waiting" (
   steps: Steps,
 ) {
-  test_db.run(main, database.Migrations.steps, inserts: [refuse_summaries], () => {
-    // Ann has the first two sets and Bo the third. Each set starts with a large run.
+  test_db.run(main, database.Migrations.steps, inserts: [refuse_summaries, refuse_findings], () => {
+    // Ann has the first two sets and Bo the third. Each set starts with a large run and a study.
     (ann, bo) = (sign_up("ann"), sign_up("bo"))
     owners = [ann, ann, bo]
     for owner in owners {
-      _ = add_wide_run(owner, save_set(owner, "Dhall", dhall).int_at("id"))
+      set_id = save_set(owner, "Dhall", dhall).int_at("id")
+      _ = add_wide_run(owner, set_id)
+      _ = add_study(owner, set_id)
     }
 
     for step in steps {
       _ = match step {
         :add_small(i) => add_run(owners[i], i + 1)
         :add_large(i) => add_wide_run(owners[i], i + 1)
+        :add_study(i) => add_study(owners[i], i + 1)
         :delete_run(i) => ann.delete("/runs/{i + 2}")  // Run 3 is Bo's, and run 4 may be anyone's.
+        :delete_study(i) => ann.delete("/studies/{i + 2}")  // The same goes for studies.
         :delete_set(i) => ann.delete("/task-sets/{i + 1}")
       }
 
-      expect_a_job_for_each_waiting_run()
+      expect_a_job_for_each_that_waits()
     }
   })
 }
@@ -806,8 +851,8 @@ fn add_wide_run(member: TestClient, set_id: Int) -> Reply {
   add_run(member, set_id, `,"ticks":1400`, processors: 256)
 }
 
-test "so it does if a run is added while its set or another run is deleted" {
-  test_db.run(main, database.Migrations.steps, inserts: [refuse_summaries], () => {
+test "so they do if a run is added while its set or another run is deleted" {
+  test_db.run(main, database.Migrations.steps, inserts: [refuse_summaries, refuse_findings], () => {
     ann = sign_up("ann")
     _ = add_wide_run(ann, save_set(ann, "Dhall", dhall).int_at("id"))
     (added, run_deleted, set_deleted) = simulate(
@@ -820,7 +865,26 @@ test "so it does if a run is added while its set or another run is deleted" {
     )
 
     expect added is 201 | 404 and run_deleted is 204 | 404 and set_deleted == 204
-    expect_a_job_for_each_waiting_run()
+    expect_a_job_for_each_that_waits()
+  })
+}
+
+test "so they do if a study is added while its set or another study is deleted" {
+  test_db.run(main, database.Migrations.steps, inserts: [refuse_findings], () => {
+    ann = sign_up("ann")
+    _ = add_study(ann, save_set(ann, "Dhall", dhall).int_at("id"))
+    (added, study_deleted, set_deleted) = simulate(
+      only: [],
+      () => tasks.all(
+        () => add_study(ann, 1).status(),
+        () => ann.delete("/studies/1").status(),
+        () => ann.delete("/task-sets/1").status(),
+      ),
+    )
+
+    expect added is 201 | 404 and study_deleted is 204 | 404 and set_deleted == 204
+    expect ann.get("/studies").int_at("items.size") == 0
+    expect_a_job_for_each_that_waits()
   })
 }
 

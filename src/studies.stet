@@ -12,12 +12,13 @@ import server/jobs_sql
 import server/owned
 import server/row
 import server/verbs { Verbs }
-import ./access
+import ./access { Studies }
 import ./dispatch { ProcessorCount }
 import ./progress { MigrationCost }
 import ./saved_sets
 import ./study { Study, StudyRow }
 import ./task_set { RunTicks, Tasks }
+import ./waiting
 
 const max_studies_per_member = 1_000
 const max_counts = 8
@@ -57,6 +58,7 @@ fn add(member: SignedIn<Text>, edit tx: Tx, id: Int, new: NewStudy) -> Created<S
     fail error.conflict("You have too many studies. Delete one first.", code: "too_many_studies")
   }
 
+  waiting.check_room(member.owner(), edit tx, "Too many of your studies and summaries are waiting.")
   added = row.required(tx.execute_one<Study>("""
     insert into {studies} (task_set_id, migration_cost, min_processors, max_processors, max_ticks)
     values ({id}, {new.migration_cost}, {new.min_processors}, {new.max_processors},
@@ -68,6 +70,19 @@ fn add(member: SignedIn<Text>, edit tx: Tx, id: Int, new: NewStudy) -> Created<S
   job_id = Waiting {}.add_and_get_id(edit tx, member.owner(), added.id)
   tx.execute("update {studies} set job = {job_id} where id = {added.id}")
   Created(added)
+}
+
+pub fn count_waiting(member: auth.Owner, edit tx: Tx) -> Int {
+  Waiting {}.count_for(edit tx, member)
+}
+
+// Call this before these studies are deleted, so that they no longer count as waiting.
+pub fn cancel(member: auth.Owner, edit tx: Tx, deleted: sql.Rows<Studies>) {
+  for job_id in tx.all<Text>(
+    "select job from {deleted} where findings is null and job is not null"
+  ) {
+    Waiting {}.cancel(edit tx, member, job_id)
+  }
 }
 
 // Most studies are over in a moment, and some take minutes. There's room for several members', so
@@ -133,5 +148,7 @@ fn show(member: SignedIn<Text>, edit tx: Tx, id: Int) -> http.Response {
 }
 
 fn delete(member: SignedIn<Text>, edit tx: Tx, id: Int) {
-  tx.must_change("delete from {access.studies(member.owner())} where id = {id}")
+  studies = access.studies(member.owner())
+  cancel(member.owner(), edit tx, studies.read_only().where("id = {id}"))
+  tx.must_change("delete from {studies} where id = {id}")
 }

@@ -14,11 +14,10 @@ import ./pacing { PacedRun }
 import ./runs
 import ./simulation { Setup }
 import ./summary { Summary }
+import ./waiting
 
 // A run of this size takes some milliseconds.
 const max_size_at_once = 100_000
-
-const max_waiting_per_member = 100
 
 pub fn add_routes(edit router: http.Router<Text>) {
   router.query("GET /runs/:id/summary", show)
@@ -51,16 +50,13 @@ pub fn begin(member: auth.Owner, edit tx: Tx, run_id: Int, setup: Setup) {
 fn enqueue(member: auth.Owner, edit tx: Tx, run_id: Int) {
   claim if succeeds { jobs_sql.Queue.add_and_get_id returned _ }
 
-  if Waiting {}.count_for(edit tx, member) >= max_waiting_per_member {
-    fail error.new(
-      429,
-      "Too many of your runs are waiting for a summary.",
-      code: "too_many_waiting",
-    )
-  }
-
+  waiting.check_room(member, edit tx, "Too many of your runs are waiting for a summary.")
   job_id = Waiting {}.add_and_get_id(edit tx, member, run_id)
   tx.execute("update {access.runs(member)} set summary_job = {job_id} where id = {run_id}")
+}
+
+pub fn count_waiting(member: auth.Owner, edit tx: Tx) -> Int {
+  Waiting {}.count_for(edit tx, member)
 }
 
 // Call this before these runs are deleted, so that they no longer count as waiting.
