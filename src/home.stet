@@ -1,4 +1,4 @@
-// The home page, where a member logs in and finds their runs.
+// The home page, where a member logs in and finds their runs and studies.
 import markup
 import sql { Row }
 import server/auth
@@ -46,6 +46,7 @@ fn run_list(member: auth.Owner, wanted: db.PageRequest) -> Html {
   }
 
   """
+    <p><a href="/studies/page">Your studies</a></p>
     <table><thead><tr><th>Run</th><th>Task set</th><th>Processors</th><th>Migration cost</th>
     <th>Ticks</th><th>Results</th></tr></thead>{found.items.map(run_row)}</table>{older}
     <form method="post" action="/logout"><button>Log out</button></form>

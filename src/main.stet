@@ -19,6 +19,7 @@ import ./runs
 import ./saved_sets
 import ./search
 import ./studies
+import ./study_pages
 import ./summaries
 import ./timeline_page
 
@@ -32,6 +33,7 @@ fn add_routes(edit router: http.Router<Text>) {
   timeline_page.add_routes(edit router)
   miss_sheet.add_routes(edit router)
   studies.add_routes(edit router)
+  study_pages.add_routes(edit router)
   router.health("/healthz", () => true)
 }
 

@@ -367,7 +367,7 @@ fn text_between(html: Str, before: Str, after: Str) -> Text {
   cell_text((html.cut_text(before).1 else "").cut_text(after).0)
 }
 
-fn timeline_rows(page: Reply) -> List<Text> {
+fn table_rows(page: Reply) -> List<Text> {
   page.body.lines()
     .filter(line => line.starts_with("<tr") and line.ends_with("</td></tr>"))
     .map(line => cell_text(line))
@@ -384,7 +384,7 @@ test "a timeline shows each processor's job, a migration and its cost, and a mis
 
     page = ann.get("/runs/1/timeline")
     expect page.header("content-type").starts_with("text/html")
-    expect timeline_rows(page) == [
+    expect table_rows(page) == [
       "0|2|T1.1|T2.1|||",
       "2|4|T3.1|T2.1|||",
       "4|5|T1.2|T2.1|||",
@@ -431,7 +431,7 @@ test "a timeline can be cut down to some of its ticks" {
     ann = sign_up("ann")
     _ = save_set(ann, "Moving", migrating)
     _ = add_run(ann, 1, cost: 2)
-    expect timeline_rows(ann.get("/runs/1/timeline?from=3&until=5"))
+    expect table_rows(ann.get("/runs/1/timeline?from=3&until=5"))
       == ["3|4|T3.1|T2.1|||", "4|5|T1.2|T2.1|||"]
     expect ann.get("/runs/1/timeline?from=&until=").contains("End of the timeline at tick 20,")
     for window in ["from=20", "from=5&until=5", "until=21", "from=-1"] {
@@ -487,7 +487,7 @@ test "jobs that miss at the same tick are each shown and counted, with their own
     _ = add_run(ann, 1, `,"ticks":9`, processors: 1)
 
     page = ann.get("/runs/1/timeline")
-    expect timeline_rows(page) == [
+    expect table_rows(page) == [
       "0|4|T1.1||T2.1 missed at tick 4, 4 leftT3.1 missed at tick 4, 4 left|",
       "4|8|T2.1 late||T1.2 missed at tick 8, 4 leftT2.2 missed at tick 8, 4 left"
         + "T3.2 missed at tick 8, 4 left|",
@@ -512,7 +512,7 @@ fn add_run_of(member: TestClient, setup: Setup, name: Str = "Modeled") -> Text {
   "/runs/{add_run(member, set_id, length, setup.processors, setup.migration_cost).int_at("id")}"
 }
 
-// Returns what `timeline_rows` should make of a row.
+// Returns what `table_rows` should make of a row.
 fn text_of(setup: Setup, row: Row) -> Text {
   var cells = List.filled<Text>(setup.processors, "idle"), migrations = "", misses = ""
   for turn in row.turns {
@@ -533,7 +533,7 @@ fn text_of(setup: Setup, row: Row) -> Text {
 
 fn expect_timeline(page: Reply, setup: Setup, from: Int, until: Int) {
   rows = model.rows_of(Setup { ..setup, ticks: until }, from)
-  expect timeline_rows(page) == rows.map(row => text_of(setup, row))
+  expect table_rows(page) == rows.map(row => text_of(setup, row))
   expect page.body.split_text("<tr class='miss'><td>")
       .list()[1..]
       .map(row => row.cut('<').0.to_int())
@@ -582,7 +582,8 @@ test "so are those of sets whose jobs often migrate" {
 
 // ## Studies
 
-// `more` has any other fields, each after a comma.
+// `more` has any other fields, each after a comma. If this meets the saving of another study's
+// rows, its transaction may be tried again, which skips an id.
 fn add_study(
   member: TestClient,
   set_id: Int,
@@ -633,10 +634,8 @@ test "a study keeps to its cost and its max_ticks" {
   with_server(() => {
     ann = sign_up("ann")
     _ = save_set(ann, "Moving", [(4, 3, 4), (4, 3, 8), (2, 1, 2)])
-    _ = add_study(ann, 1, 2, 2, `,"max_ticks":null`, cost: 2)
-    _ = add_study(ann, 1, 2, 2, `,"max_ticks":15`, cost: 2)
-
-    (whole, short) = (finished_study(ann, 1), finished_study(ann, 2))
+    whole = finished_study(ann, add_study(ann, 1, 2, 2, `,"max_ticks":null`, cost: 2).int_at("id"))
+    short = finished_study(ann, add_study(ann, 1, 2, 2, `,"max_ticks":15`, cost: 2).int_at("id"))
     expect whole.text_at("rows.0.verdict") == "misses" and whole.int_at("rows.0.ticks") == 16
     expect short.text_at("rows.0.verdict") == "undecided" and short.int_at("rows.0.ticks") == 15
     expect short.int_at("max_ticks") == 15 and short.json_at("fewest_processors") == "null"
@@ -669,17 +668,16 @@ test "a study is refused if a number is out of range, or it hasn't 1 to 8 counts
 test "a study is deleted by itself, or with its task set" {
   with_server(() => {
     ann = sign_up("ann")
-    for set_id in 1..=2 {
-      _ = save_set(ann, "Late", late_miss)
-      for _ in 0..2 { _ = add_study(ann, set_id) }
-    }
+    for _ in 0..2 { _ = save_set(ann, "Late", late_miss) }
+    ids = [1, 1, 2, 2].map(set_id => add_study(ann, set_id).int_at("id"))
 
-    expect ann.delete("/studies/1").status() == 204 and ann.delete("/studies/1").status() == 404
+    expect ann.delete("/studies/{ids[1]}").status() == 204
+    expect ann.delete("/studies/{ids[1]}").status() == 404
     expect ann.get("/studies?task_set_id=1").int_at("items.size") == 1
     expect ann.delete("/task-sets/2").status() == 204
-    for id in [1, 3, 4] { expect ann.get("/studies/{id}").status() == 404 }
+    for id in ids[1..] { expect ann.get("/studies/{id}").status() == 404 }
     expect ann.get("/studies").int_at("items.size") == 1
-    expect finished_study(ann, 2).json_at("rows") == late_miss_rows
+    expect finished_study(ann, ids[0]).json_at("rows") == late_miss_rows
   })
 }
 
@@ -700,6 +698,86 @@ test "whatever fails, a study that was accepted gets all of its rows" {
     for i in 0..saved.int_at("items.size") {
       expect finished_study(ann, saved.int_at("items.{i}.id")).json_at("rows") == late_miss_rows
     }
+  })
+}
+
+// ## Studies' pages
+
+test "the home page leads to a member's studies, newest first" {
+  with_server(() => {
+    ann = sign_up("ann")
+    _ = save_set(ann, "Dhall", dhall)
+    _ = save_set(ann, "<b>Late</b>", late_miss)
+    first = add_study(ann, 2, 2, 5, cost: 7).int_at("id")
+    second = add_study(ann, 1, 3, 3).int_at("id")
+    expect ann.get("/").contains(`href="/studies/page"`)
+
+    listed = ann.get("/studies/page").body.replace("\n", "")
+    expect text_between(listed, "<thead>", "</table>")
+      == "Study|Task set|Processors|Migration cost|Results|"
+        + "{second}|Dhall|3|0|Verdicts|{first}|&lt;b&gt;Late&lt;/b&gt;|2 to 5|7|Verdicts|"
+
+    newest = ann.get("/studies/page?limit=1")
+    expect newest.contains("/studies/{second}/page") and not newest.contains("/studies/{first}/")
+    older = ann.get((newest.body.cut_text("<a href='").1 else "").cut('\'').0)
+    expect older.contains("/studies/{first}/page") and not older.contains("/studies/{second}/")
+  })
+}
+
+test "a study's page has its rows, highlights its misses and explains each verdict" {
+  with_server(() => {
+    ann = sign_up("ann")
+    _ = save_set(ann, "<b>Late</b>", late_miss)
+    _ = finished_study(ann, add_study(ann, 1).int_at("id"))
+
+    page = ann.get("/studies/1/page")
+    expect page.header("content-type").starts_with("text/html")
+    expect page.body.contains("<h1>Study 1 of &lt;b&gt;Late&lt;/b&gt;</h1>")
+    expect text_between(page.body.replace("\n", ""), "<thead>", "</thead>")
+      == "Processors|Verdict|Ticks|Repeats from|Within the bound|Why it stopped|"
+    expect table_rows(page) == [
+      "1|misses|8||no|A deadline was missed|",
+      "2|misses|32||no|A deadline was missed|",
+      "3|schedulable|4|0|no|The schedule repeated|",
+    ]
+
+    expect page.contains("Fewest processors: <strong>3</strong>")
+    expect page.contains("<tr class='miss'><td>1<") and page.contains("<tr class='miss'><td>2<")
+    expect page.body.count("<tr class='miss'>") == 2 and not page.contains("being computed")
+    for (verdict, meaning) in [
+      ("misses", "A job misses its deadline"),
+      ("schedulable", "No deadline is ever missed"),
+      ("overloaded", "one must be missed later"),
+      ("undecided", "hasn't repeated"),
+    ] {
+      expect text_between(page.body, "<dt><strong>{verdict}<", "</dd>").contains(meaning)
+    }
+  })
+}
+
+test "a study's page says so if no count is schedulable" {
+  with_server(() => {
+    ann = sign_up("ann")
+    _ = save_set(ann, "Thirds", List.filled(5, (3, 1, 3)))
+    _ = finished_study(ann, add_study(ann, 1, 1, 2, `,"max_ticks":2`, cost: 7).int_at("id"))
+
+    page = ann.get("/studies/1/page")
+    expect page.contains("On 1 to 2 processors,\nwith a migration cost of 7 ticks.")
+    expect page.contains("Fewest processors: <strong>none</strong>")
+    expect page.contains("The limit is 2 ticks,")
+    expect table_rows(page)
+      == ["1|overloaded|2||no|The limit came|", "2|undecided|2||yes|The limit came|"]
+    expect not page.contains("<tr class='miss'>")
+  })
+}
+
+test "a study's page has a note in place of its rows until they're computed" {
+  test_db.run(main, database.Migrations.steps, inserts: [refuse_findings], () => {
+    ann = sign_up("ann")
+    _ = add_study(ann, save_set(ann, "Late", late_miss).int_at("id"))
+    page = ann.get("/studies/1/page")
+    expect page.status() == 200 and page.contains("Study 1 of Late")
+    expect page.contains("being computed") and not page.contains("Fewest")
   })
 }
 
@@ -776,8 +854,8 @@ test "waiting studies and summaries share a limit, and a deleted study stops cou
     (ann, bo) = (sign_up("ann"), sign_up("bo"))
     for owner in [ann, ann, bo] { _ = save_set(owner, "Dhall", dhall) }
     for _ in 0..2 { expect add_wide_run(ann, 2).status() == 201 }
-    for _ in 0..97 { expect add_study(ann, 1).status() == 201 }
-    waiting = ann.get("/studies/97")
+    ids = List.filled_by(97, _ => add_study(ann, 1).int_at("id"))
+    waiting = ann.get("/studies/{ids[96]}")
     expect waiting.status() == 202 and waiting.body == ann.get("/runs/1/summary").body
 
     (run, study) = tasks.all(() => add_wide_run(ann, 2).status(), () => add_study(ann, 2).status())
@@ -786,7 +864,7 @@ test "waiting studies and summaries share a limit, and a deleted study stops cou
     expect add_wide_run(ann, 2).text_at("code") == "too_many_waiting"
     expect add_run(ann, 2).status() == 201 and add_study(bo, 3).status() == 201
 
-    expect ann.delete("/studies/50").status() == 204
+    expect ann.delete("/studies/{ids[49]}").status() == 204
     expect add_wide_run(ann, 2).status() == 201 and add_study(ann, 2).status() == 429
     expect ann.delete("/runs/1").status() == 204
     expect add_study(ann, 2).status() == 201 and add_study(ann, 2).status() == 429
@@ -992,7 +1070,7 @@ test "another member's study seems not to exist" {
 
     _ = tasks.map_index(2, who => {
       (member, other) = (members[who], 1 - who)
-      for route in [""] {
+      for route in ["", "/page"] {
         path = "/studies/{ids[other]}{route}"
         expect member.get(path).status() == 404 and anonymous().get(path).status() == 401
         expect member.get(path).body == member.get("/studies/999{route}").body
@@ -1001,6 +1079,7 @@ test "another member's study seems not to exist" {
       expect add_study(member, other + 1).status() == 404
       expect member.delete("/studies/{ids[other]}").status() == 404
       expect member.get("/studies?task_set_id={other + 1}").int_at("items.size") == 0
+      expect not member.get("/studies/page").contains("/studies/{ids[other]}/")
     })
 
     for who, member in members {
@@ -1070,6 +1149,7 @@ test "a member with runs of their own can't tell what another has" {
       "/runs?task_set_id=2",
       "/runs/2/timeline?until=21",  // Ann's run has 20 ticks.
       "/studies?task_set_id=2",
+      "/studies/page?limit=1",
       "/task-sets?limit=1&sort=utilization",
       "/task-sets?filter={"name = 'Moving' or id = 2".percent_encode()}",
     ])

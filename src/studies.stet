@@ -111,8 +111,6 @@ fn save(member: auth.Owner, edit tx: Tx, id: Int, computed: List<StudyRow>?) {
   tx.execute("update {access.studies(member)} set findings = {json.AsText(rows)} where id = {id}")
 }
 
-data Stored is Row { study: Study, findings: json.AsText<List<StudyRow>>? }
-
 data Opened { study: Study, tasks: Tasks }
 
 fn open(edit tx: Tx, member: auth.Owner, id: Int) -> Opened? {
@@ -128,6 +126,14 @@ fn list(member: SignedIn<Text>, filter: Filter, paging: owned.Wanted<100>) -> Pa
   db.page<Study>(studies, "id", paging.page())
 }
 
+// `findings` is none while it's being computed.
+pub data Stored is Row { study: Study, findings: json.AsText<List<StudyRow>>? }
+
+// Someone else's study gets 404, as if it didn't exist.
+pub fn find(edit tx: Tx, member: auth.Owner, id: Int) -> Stored {
+  error.found(tx.find<Stored>(access.studies(member), id))
+}
+
 data Finished {
   study: format.Flat<Study>,
   rows: List<StudyRow>,
@@ -136,9 +142,8 @@ data Finished {
 
 Finished is Json { writes_null = true }
 
-// Someone else's study gets 404, as if it didn't exist.
 fn show(member: SignedIn<Text>, edit tx: Tx, id: Int) -> http.Response {
-  stored = error.found(tx.find<Stored>(access.studies(member.owner()), id))
+  stored = find(edit tx, member.owner(), id)
   findings = stored.findings else return http.json(202, `{"status":"computing"}`)
   http.json(200, json.encode(Finished {
     study: format.Flat(stored.study),
