@@ -28,10 +28,10 @@ None. The owner has settled the earlier ones, and the answers are under "Other r
 - Utilization is summed exactly, and then rounded up to six places. Searches use that figure.
 - A set's hyperperiod is null if it's over 10^13 ticks. Such a set can still be run for a number of `ticks`. A search sorts it as the longest, and finds it by `hyperperiod = null` but not by `hyperperiod > 1000`.
 - Anyone who can reach the server may join, and one address may join 600 times an hour.
-- Sets, runs and studies are each numbered in one sequence for all members, so a gap in my ids tells me how many others were added, though not whose or what.
+- Sets, runs and studies are each numbered in one sequence for all members, so a gap in my ids tells me roughly how many others were added, though not whose or what. Adding a study while another's rows are being saved can skip an id too.
 - A saved set, run or study can't be edited.
 - A run whose size is up to 100,000 has its summary as soon as it's added.
-- A study is always computed in the background, however small, and its rows appear together. A server computes one of a member's studies at a time, and their summaries don't wait for it.
+- A study is always computed in the background, however small, and its rows appear together. A server computes one of a member's studies at a time, and their summaries don't wait for it. If the one that's being computed is deleted, the next may wait some 15 seconds for it to stop.
 - A study adds no runs. A `max_ticks` of null is the same as leaving it out.
 - A member can have 10,000 task sets, 10,000 runs and 1,000 studies, and past those gets 409. They can have 100 summaries and studies waiting in all, and each server sends them 4 timelines or downloads at once. Past those they get 429. A run or a study that's deleted stops counting at once.
 - The reply to a write that has an `idempotency-key` is kept for a day, even if its set is deleted, and counts toward no limit.
