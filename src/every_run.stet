@@ -50,13 +50,15 @@ pub spec fn repeats(setup: Setup, from: Int, to: Int) -> Bool {
 pub spec fn Run.state_at(self, tick: Int) -> [Oldest] { state_at(@setup, @spans, tick) }
 
 pub spec fn is_same(ours: [Oldest], theirs: [TaskState]) -> Bool {
-  ours.size == theirs.size and every i, job in ours {
-    job.age == theirs[i].age
-      and job.work_left == theirs[i].work_left
-      and job.owed == theirs[i].owed
-      and job.last_processor == theirs[i].last_processor
-      and job.is_running == theirs[i].is_running
-  }
+  ours.size == theirs.size and every i, job in ours { is_same_job(job, theirs[i]) }
+}
+
+pub spec fn is_same_job(ours: Oldest, theirs: TaskState) -> Bool {
+  ours.age == theirs.age
+    and ours.work_left == theirs.work_left
+    and ours.owed == theirs.owed
+    and ours.last_processor == theirs.last_processor
+    and ours.is_running == theirs.is_running
 }
 
 // ## The same state has the same future, in any run and at any tick
@@ -167,6 +169,12 @@ pub proof fn share_a_first_miss(setup: Setup, spans: [Span]) {
 }
 
 // ## A schedule that repeats before it misses never does
+
+pub proof fn is_a_repeat(setup: Setup, from: Int, to: Int, state: [TaskState]) {
+  require 0 <= from < to and has_state_at(setup, from, state) and has_state_at(setup, to, state)
+
+  claim repeats(setup, from, to)
+}
 
 pub proof fn never_misses_after_repeat(setup: Setup, from: Int, to: Int) {
   require repeats(setup, from, to) and has_no_miss_by(setup, to)

@@ -3,7 +3,9 @@
 part simulation_terms
 
 import ./dispatch { ProcessorCount, has_prior_right, outranks }
+import ./every_run
 import ./progress { MigrationCost, Processor, Progress, TaskState, due }
+import ./run_states
 import ./schedule
 import ./task_set { RunTicks, Tasks, Ticks }
 
@@ -69,10 +71,26 @@ pub Simulation is Iterator {
   }
 }
 
-pub fn Simulation.now(self) -> Int { @machine.now }
+pub fn Simulation.now(self) -> Int {
+  claim result == schedule.end_of(@spans) and 0 <= result <= @setup.ticks
+
+  @machine.now
+}
 
 // Returns all that the rest of the schedule depends on, besides the setup.
-pub fn Simulation.state(self) -> List<TaskState> { @machine.tasks.map(task => task.state()) }
+pub fn Simulation.state(self) -> List<TaskState> {
+  claim every_run.has_state_at(@setup, schedule.end_of(@spans), result)
+
+  state = @machine.tasks.map(task => task.state())
+  prove every i in 0..state.size {
+    every_run.is_same_job(run_states.last_state(@setup, @spans)[i], state[i])
+  } by {
+    has_the_same_job(@setup, @spans, @machine.tasks, i)
+  }
+
+  proof every_run.share_a_state(@setup, @spans, state)
+  state
+}
 
 // Returns the next span, which ends by `tick`, or none once that or the run's end has come.
 pub fn Simulation.next_by(edit self, tick: Int) -> Span? {

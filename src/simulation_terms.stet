@@ -26,6 +26,26 @@ spec fn knows_job(tasks: [Progress], setup: Setup, spans: [Span], id: JobId) -> 
     and schedule.was_running(spans, id) == (is_oldest and task.is_running)
 }
 
+proof fn has_the_same_job(setup: Setup, spans: [Span], tasks: [Progress], index: Int) {
+  require schedule.is_schedule(setup, spans) and 0 <= index < tasks.size == setup.tasks.size
+  require every id: JobId { knows_job(tasks, setup, spans, id) }
+
+  spec job = run_states.last_state(setup, spans)[index]
+  spec task = tasks[index]
+  claim job.age == schedule.end_of(spans) - (task.job - 1) * setup.tasks[index].period
+    and job.work_left == task.work_left
+    and job.owed == task.owed
+    and job.last_processor == task.last_processor
+    and job.is_running == task.is_running
+
+  run_states.sums_up(setup, spans, index)
+  number = run_states.oldest_job(setup, spans, index)
+  id = JobId { task: index + 1, job: min(task.job, number) }
+  prove knows_job(tasks, setup, spans, id)
+    and run_states.describes_job(setup, spans, job, number, id)
+  prove number == task.job
+}
+
 proof fn placed_by_the_rules(setup: Setup, past: [Span], before: [Progress], span: Span) {
   require schedule.is_schedule(setup, past)
   require before.size == setup.tasks.size

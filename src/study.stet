@@ -32,28 +32,56 @@ pub StudyRow is Json {
 
 // Each count is judged by itself, since one more processor can cause a miss.
 pub fn Study.rows(self, tasks: Tasks) -> List<StudyRow> {
+  claim if succeeds {
+    result.size == max(@max_processors - @min_processors + 1, 0) and every i, row in result {
+      row.processors == @min_processors + i and @is_true(tasks, row)
+    }
+  }
+
   var rows = List<StudyRow>()
-  for processors in @min_processors..=@max_processors {
-    wanted = Setup {
-      tasks: copy tasks,
-      processors,
-      migration_cost: @migration_cost,
-      ticks: @max_ticks,
+  for processors in @min_processors..@max_processors + 1 {
+    invariant rows.size == processors - @min_processors
+    invariant every i, row in rows {
+      row.processors == @min_processors + i and @is_true(tasks, row)
     }
 
-    outcome = verdict.judge(Setup { ..wanted, ticks: runs.longest_accepted(wanted) })
-    rows.push(StudyRow {
-      processors,
-      verdict: outcome.verdict,
-      ticks: outcome.ticks,
-      repeats_from: outcome.repeats_from,
-      within_bound: task_set.is_within_bound(tasks, processors),
-    })
+    rows.push(@row(tasks, processors))
   }
 
   rows
 }
 
+spec fn Study.is_true(self, tasks: Tasks, row: StudyRow) -> Bool {
+  setup = Setup {
+    tasks,
+    processors: row.processors,
+    migration_cost: @migration_cost,
+    ticks: @max_ticks,
+  }
+
+  verdict.is_true_of(setup, row.verdict, row.ticks)
+}
+
+fn Study.row(self, tasks: Tasks, processors: ProcessorCount) -> StudyRow {
+  claim if succeeds { result.processors == processors and @is_true(tasks, result) }
+
+  wanted = Setup { tasks, processors, migration_cost: @migration_cost, ticks: @max_ticks }
+  outcome = verdict.judge(Setup { ..wanted, ticks: runs.longest_accepted(wanted) })
+  StudyRow {
+    processors,
+    verdict: outcome.verdict,
+    ticks: outcome.ticks,
+    repeats_from: outcome.repeats_from,
+    within_bound: task_set.is_within_bound(tasks, processors),
+  }
+}
+
 pub fn fewest_processors(rows: [StudyRow]) -> ProcessorCount? {
+  claim result is none
+    or any row in rows { row.verdict is :schedulable and result == row.processors }
+  claim every row in rows {
+    if row.verdict is :schedulable { result is some(fewest) and fewest <= row.processors }
+  }
+
   rows.filter(row => row.verdict is :schedulable).map(row => row.processors).min()
 }

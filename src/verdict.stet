@@ -3,8 +3,10 @@
 // A backlog can grow for millions of hyperperiods, so this keeps just a few states, and simulates
 // again to get back the others.
 import json { Json }
+import ./every_run { first_misses_at, has_no_miss_by, has_state_at, never_misses, repeats }
 import ./pacing { PacedRun }
 import ./progress { TaskState }
+import ./schedule { end_of, misses_in }
 import ./simulation { Setup }
 import ./task_set { Tasks }
 
@@ -13,19 +15,44 @@ pub Verdict is Json
 
 pub data Outcome { verdict: Verdict, ticks: Int, repeats_from: Int? = none }
 
+// What a verdict promises of every run with this set, count and cost, however long it is.
+pub spec fn is_true_of(setup: Setup, verdict: Verdict, ticks: Int) -> Bool {
+  match verdict {
+    :schedulable => never_misses(setup)
+    :misses => first_misses_at(setup, ticks)
+    :overloaded | :undecided => has_no_miss_by(setup, ticks)
+  }
+}
+
 // Two ticks that have the same state.
 data Repeat { from: Int, to: Int }
 
 // Looks as far as `setup.ticks`, and that tick counts.
 pub fn judge(setup: Setup) -> Outcome {
+  claim if succeeds { is_true_of(setup, result.verdict, result.ticks) }
+  claim if succeeds {
+    result.ticks == setup.ticks
+      or (result.ticks < setup.ticks and result.verdict is :misses | :schedulable)
+  }
+
+  claim if succeeds {
+    (result.repeats_from is not none) == (result.verdict is :schedulable)
+      and if result.repeats_from is some(from) { repeats(setup, from, result.ticks) }
+  }
+
   // A hyperperiod that's none is longer than any run, so none of its multiples is reached.
   hyperperiod = task_set.hyperperiod(setup.tasks) else (task_set.max_run_ticks + 1)
   var run = PacedRun(setup), watch = Watch(setup.tasks, run.simulation.state())
-  for count in 1..=setup.ticks / hyperperiod {
-    tick = count * hyperperiod
+  while run.simulation.now() + hyperperiod <= setup.ticks {
+    invariant run.simulation.setup == setup and misses_in(run.simulation.spans).is_empty()
+    invariant 0 <= watch.marked_at <= end_of(run.simulation.spans)
+    invariant has_state_at(setup, watch.marked_at, watch.marked)
+
+    tick = run.simulation.now() + hyperperiod
     if first_miss_by(edit run, tick) is some(missed_at) { return misses(missed_at) }
     if watch.see(setup.tasks, tick, run.simulation.state()) is some(repeat) {
-      return schedulable(first_repeat(setup, hyperperiod, repeat))
+      proof every_run.is_a_repeat(setup, repeat.from, repeat.to, watch.marked)
+      return schedulable(setup, first_repeat(setup, hyperperiod, repeat))
     }
   }
 
@@ -35,7 +62,8 @@ pub fn judge(setup: Setup) -> Outcome {
   // The watch may be late. But once a state has repeated, so has each after it, including the last.
   if not watch.is_latest_new
       and last_seen_before(setup, hyperperiod, last_tick, last_state) is some(from) {
-    return schedulable(first_repeat(setup, hyperperiod, Repeat { from, to: last_tick }))
+    proof every_run.is_a_repeat(setup, from, last_tick, last_state)
+    return schedulable(setup, first_repeat(setup, hyperperiod, Repeat { from, to: last_tick }))
   }
 
   is_overloaded = task_set.is_overloaded(setup.tasks, setup.processors)
@@ -44,7 +72,12 @@ pub fn judge(setup: Setup) -> Outcome {
 
 fn misses(tick: Int) -> Outcome { Outcome { verdict: :misses, ticks: tick } }
 
-fn schedulable(repeat: Repeat) -> Outcome {
+fn schedulable(setup: Setup, repeat: Repeat) -> Outcome {
+  proved require repeats(setup, repeat.from, repeat.to) and has_no_miss_by(setup, repeat.to)
+
+  claim is_true_of(setup, result.verdict, result.ticks)
+
+  proof every_run.never_misses_after_repeat(setup, repeat.from, repeat.to)
   Outcome { verdict: :schedulable, ticks: repeat.to, repeats_from: repeat.from }
 }
 
@@ -90,9 +123,19 @@ fn work_left(tasks: Tasks, state: [TaskState]) -> Int {
 
 // Returns the last multiple of the hyperperiod before `tick` that had this state.
 fn last_seen_before(setup: Setup, hyperperiod: Int, tick: Int, state: [TaskState]) -> Int? {
-  var run = PacedRun(setup), seen_at: Int? = none
-  for count in 0..tick / hyperperiod {
-    if state_at(edit run, count * hyperperiod) == state { seen_at = count * hyperperiod }
+  proved require hyperperiod >= 1 and tick <= setup.ticks
+
+  claim if succeeds and result is some(from) {
+    0 <= from < tick and has_state_at(setup, from, state)
+  }
+
+  var run = PacedRun(setup), seen_at: Int? = none, earlier = 0
+  while earlier < tick {
+    invariant run.simulation.setup == setup and 0 <= end_of(run.simulation.spans) <= earlier
+    invariant if seen_at is some(from) { 0 <= from < tick and has_state_at(setup, from, state) }
+
+    if state_at(edit run, earlier) == state { seen_at = earlier }
+    earlier += hyperperiod
   }
 
   seen_at
@@ -100,11 +143,28 @@ fn last_seen_before(setup: Setup, hyperperiod: Int, tick: Int, state: [TaskState
 
 // `known` is one turn of the schedule's cycle, so the first repeat is just as long.
 fn first_repeat(setup: Setup, hyperperiod: Int, known: Repeat) -> Repeat {
-  var behind = PacedRun(setup), ahead = PacedRun(setup)
-  for count in 0..known.from / hyperperiod {
-    from = count * hyperperiod
+  proved require hyperperiod >= 1
+    and repeats(setup, known.from, known.to)
+    and known.to <= setup.ticks
+
+  claim if succeeds {
+    repeats(setup, result.from, result.to) and result.to <= known.to
+  }
+
+  var behind = PacedRun(setup), ahead = PacedRun(setup), from = 0
+  while from < known.from {
+    invariant behind.simulation.setup == setup and 0 <= end_of(behind.simulation.spans) <= from
+    invariant ahead.simulation.setup == setup
+      and end_of(ahead.simulation.spans) <= from + known.to - known.from
+
     to = from + known.to - known.from
-    if state_at(edit behind, from) == state_at(edit ahead, to) { return Repeat { from, to } }
+    state = state_at(edit behind, from)
+    if state_at(edit ahead, to) == state {
+      proof every_run.is_a_repeat(setup, from, to, state)
+      return Repeat { from, to }
+    }
+
+    from += hyperperiod
   }
 
   known
@@ -112,14 +172,44 @@ fn first_repeat(setup: Setup, hyperperiod: Int, known: Repeat) -> Repeat {
 
 // Runs on to `tick`, or until a deadline is missed.
 fn first_miss_by(edit run: PacedRun, tick: Int) -> Int? {
-  while run.next_by(tick) is some(span) {
-    if not span.misses.is_empty() { return span.end }
+  proved require end_of(run.simulation.spans) <= tick <= run.simulation.setup.ticks
+  proved require misses_in(run.simulation.spans).is_empty()
+
+  spec setup = (old run).simulation.setup
+  claim run.simulation.setup == old run.simulation.setup
+  claim if succeeds {
+    if result is some(missed_at) {
+      missed_at <= tick and first_misses_at(setup, missed_at)
+    } else {
+      end_of(run.simulation.spans) == tick
+        and misses_in(run.simulation.spans).is_empty()
+        and has_no_miss_by(setup, tick)
+    }
   }
 
+  while run.next_by(tick) is some(span) {
+    invariant run.simulation.setup == old run.simulation.setup
+      and end_of(run.simulation.spans) <= tick
+    invariant misses_in(run.simulation.spans).is_empty()
+
+    if not span.misses.is_empty() {
+      proof every_run.share_a_first_miss(setup, run.simulation.spans)
+      return span.end
+    }
+  }
+
+  proof every_run.share_a_clean_start(setup, run.simulation.spans, tick)
   none
 }
 
 fn state_at(edit run: PacedRun, tick: Int) -> List<TaskState> {
+  proved require end_of(run.simulation.spans) <= tick <= run.simulation.setup.ticks
+
+  claim run.simulation.setup == old run.simulation.setup
+  claim if succeeds {
+    end_of(run.simulation.spans) == tick and has_state_at(run.simulation.setup, tick, result)
+  }
+
   while run.next_by(tick) is not none {}
   run.simulation.state()
 }
