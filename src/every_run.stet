@@ -72,13 +72,8 @@ proof fn same_next_state(a: Run, a_tick: Int, b: Run, b_tick: Int) {
   run_states.ticks_by_the_rules(a.setup, a.spans, a_tick)
   run_states.ticks_by_the_rules(b.setup, b.spans, b_tick)
   (state, ours, theirs) = (a.state_at(a_tick), turns_at(a.spans, a_tick), turns_at(b.spans, b_tick))
-  prove every i in 0..state.size, j in 0..state.size {
-    one_tick.is_ahead(a.setup, state, i, j) == one_tick.is_ahead(b.setup, state, i, j)
-  }
 
-  prove one_tick.obeys(a.setup, state, theirs)
   one_tick.leaves_no_choice(a.setup, state, ours, theirs)
-  prove advanced(a.setup, state, ours, 1) == advanced(b.setup, state, theirs, 1)
 }
 
 proof fn starts_afresh(setup: Setup, spans: [Span]) {
@@ -117,7 +112,6 @@ proof fn also_misses(a: Run, b: Run, tick: Int) {
   if misses_in(a.spans).first_where(miss => miss.tick <= tick) is some(miss) {
     run_states.is_late_at_a_miss(a.setup, a.spans, miss)
     agree(a, b, miss.tick)
-    prove is_late(b.setup, b.state_at(miss.tick))
     run_states.has_missed_if_late(b.setup, b.spans, miss.tick)
   }
 }
@@ -158,7 +152,6 @@ pub proof fn share_a_first_miss(setup: Setup, spans: [Span]) {
   claim first_misses_at(setup, end_of(spans))
 
   tick = end_of(spans)
-  prove misses_in(spans) == spans[spans.size - 1].misses
   prove misses_in(spans)[0].tick == tick
   share_a_clean_start(setup, spans, tick - 1)
   prove every run: Run {
@@ -186,7 +179,6 @@ pub proof fn never_misses_after_repeat(setup: Setup, from: Int, to: Int) {
   } by {
     if misses_in(run.spans).first() is some(miss) {
       run_states.is_late_at_a_miss(run.setup, run.spans, miss)
-      prove miss.tick > to
       is_never_late(run, from, to, miss.tick)
     }
   }

@@ -116,6 +116,7 @@ pub proof fn leaves_no_choice(setup: Setup, state: [Oldest], ours: [Turn], their
     also_runs(setup, state, ours, theirs, turn)
   }
 
+  // The same goes the other way round.
   prove every turn in theirs { runs_in(ours, turn) } by {
     also_runs(setup, state, theirs, ours, turn)
   }
@@ -142,8 +143,6 @@ proof fn also_runs(setup: Setup, state: [Oldest], ours: [Turn], theirs: [Turn], 
   claim runs_in(theirs, turn)
 
   if not runs_in(theirs, turn) {
-    prove processor_of(theirs, turn.id.task - 1) is none
-    prove every other in theirs { processor_of(ours, other.id.task - 1) is not none }
     pigeonhole(theirs + [turn], each => each.id.task, ours.map(each => each.id.task))
   }
 }
@@ -157,10 +156,7 @@ proof fn also_stays(setup: Setup, state: [Oldest], ours: [Turn], theirs: [Turn],
   claim stays(state, b)
 
   if not stays(state, b) {
-    prove may_move(setup, state, theirs, b)
     if theirs.first_where(each => each.processor == a.processor) is some(rival) {
-      prove stays(state, rival)
-        and (is_running(state, rival) or is_ahead(setup, state, rival.id.task - 1, a.id.task - 1))
       if ours.first_where(each => each.id.task == rival.id.task) is some(moved) {
         prove not stays(state, moved) and may_move(setup, state, ours, moved)
       }
@@ -194,8 +190,8 @@ proof fn same_processor(
   } else if a.processor < b.processor {
     prove may_move(setup, state, theirs, b)
     if theirs.first_where(each => each.processor == a.processor) is some(rival) {
-      prove stays(state, rival) or is_ahead(setup, state, rival.id.task - 1, a.id.task - 1)
       if ours.first_where(each => each.id.task == rival.id.task) is some(moved) {
+        // The job that has a's processor in theirs can't be anywhere in ours.
         if stays(state, rival) {
           also_stays(setup, state, theirs, ours, rival, moved)
         } else if stays(state, moved) {

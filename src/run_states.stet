@@ -94,7 +94,6 @@ pub proof fn sums_up(setup: Setup, spans: [Span], index: Int) {
     sums_up(setup, past, index)
     (job, number) = (last_state(setup, past)[index], oldest_job(setup, past, index))
     still_describes(setup, past, span, index, job, number)
-    prove past + [span] == spans
   }
 }
 
@@ -116,11 +115,7 @@ proof fn runs_oldest(setup: Setup, past: [Span], span: Span, index: Int, job: Ol
   }
 
   if span.turns.first_where(turn => turn.id.task == index + 1) is some(turn) {
-    prove every other in span.turns { other.id.task != index + 1 or other == turn }
     prove schedule.is_ready(setup, past, turn.id, span.start)
-    prove describes_job(setup, past, job, number, turn.id)
-    prove describes_job(setup, past, job, number, JobId { ..turn.id, job: turn.id.job - 1 })
-    prove turn.id.job == number
   }
 }
 
@@ -141,13 +136,6 @@ proof fn still_describes(
   claim describes(setup, past + [span], index, next, next_number)
 
   runs_oldest(setup, past, span, index, job, number)
-  prove every id: JobId {
-    if id.task == index + 1 { describes_job(setup, past + [span], next, next_number, id) }
-  } by {
-    prove describes_job(setup, past, job, number, id)
-    one_more_span(setup, past, span, id)
-    prove schedule.runs_in(span, id) == (id.job == number and given is not none)
-  }
 }
 
 proof fn one_more_span(setup: Setup, past: [Span], span: Span, id: JobId) {
@@ -186,9 +174,6 @@ pub proof fn ticks_by_the_rules(setup: Setup, spans: [Span], tick: Int) {
     }
 
     obeys_throughout(setup, past, span, start, state, tick - span.start)
-    prove every i in 0..start.size {
-      state_at(setup, spans, tick + 1)[i] == advanced(setup, state, span.turns, 1)[i]
-    }
   }
 }
 
@@ -230,8 +215,6 @@ proof fn starts_in_step(setup: Setup, past: [Span], span: Span, index: Int) {
   id = JobId { task: index + 1, job: number }
   prove describes_job(setup, past, job, number, id)
   prove describes_job(setup, past, job, number, JobId { ..id, job: number - 1 })
-  prove schedule.deadline(setup, id) == span.start - job.age + setup.tasks[index].deadline
-  prove schedule.is_ready(setup, past, id, span.end - 1) == (job.age + span.end - span.start > 0)
 }
 
 // No job finishes or starts inside a span, so after its first tick, each running job stays.
@@ -254,12 +237,9 @@ proof fn obeys_throughout(
     1 <= turn.id.task <= start.size and is_in_step(setup, past, span, start, turn.id.task - 1)
   }
 
-  prove every i, job in state { job.age == start[i].age + elapsed }
   prove one_tick.chooses(setup, state, span.turns)
 
-  if elapsed > 0 {
-    prove every turn in span.turns { one_tick.stays(state, turn) }
-  } else {
+  if elapsed == 0 {
     prove every turn in span.turns {
       one_tick.stays(state, turn) == schedule.stays(past, turn)
         and one_tick.is_running(state, turn) == schedule.was_running(past, turn.id)
@@ -280,7 +260,6 @@ pub proof fn is_late_at_a_miss(setup: Setup, spans: [Span], miss: Miss) {
   claim 0 < miss.tick <= end_of(spans) and is_late(setup, state_at(setup, spans, miss.tick))
 
   (past, span) = (spans[..spans.size - 1], spans[spans.size - 1])
-  prove misses_in(spans) == misses_in(past) + span.misses
   ends_at_or_after_0(setup, past)
   if misses_in(past).has(miss) {
     is_late_at_a_miss(setup, past, miss)
@@ -289,9 +268,7 @@ pub proof fn is_late_at_a_miss(setup: Setup, spans: [Span], miss: Miss) {
     index = miss.id.task - 1
     sums_up(setup, spans, index)
     one_more_span(setup, past, span, miss.id)
-    prove past + [span] == spans
     (job, number) = (last_state(setup, spans)[index], oldest_job(setup, spans, index))
-    prove describes_job(setup, spans, job, number, miss.id)
     mul_monotonic(number, miss.id.job, setup.tasks[index].period)
     prove job.age >= setup.tasks[index].deadline
   }
@@ -331,9 +308,7 @@ pub proof fn has_missed_if_late(setup: Setup, spans: [Span], tick: Int) {
         (before, number) = (last_state(setup, past)[i], oldest_job(setup, past, i))
         runs_oldest(setup, past, span, i, before, number)
         id = JobId { task: i + 1, job: number }
-        prove describes_job(setup, past, before, number, id)
         prove schedule.deadline(setup, id) == span.start - before.age + setup.tasks[i].deadline
-        prove span.start < schedule.deadline(setup, id) <= tick
       }
 
       prove misses_in(spans)[misses_in(past).size].tick <= tick

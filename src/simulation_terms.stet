@@ -43,7 +43,6 @@ proof fn has_the_same_job(setup: Setup, spans: [Span], tasks: [Progress], index:
   id = JobId { task: index + 1, job: min(task.job, number) }
   prove knows_job(tasks, setup, spans, id)
     and run_states.describes_job(setup, spans, job, number, id)
-  prove number == task.job
 }
 
 proof fn placed_by_the_rules(setup: Setup, past: [Span], before: [Progress], span: Span) {

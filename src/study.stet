@@ -39,14 +39,7 @@ pub fn Study.rows(self, tasks: Tasks) -> List<StudyRow> {
   }
 
   var rows = List<StudyRow>()
-  for processors in @min_processors..@max_processors + 1 {
-    invariant rows.size == processors - @min_processors
-    invariant every i, row in rows {
-      row.processors == @min_processors + i and @is_true(tasks, row)
-    }
-
-    rows.push(@row(tasks, processors))
-  }
+  for processors in @min_processors..=@max_processors { rows.push(@row(tasks, processors)) }
 
   rows
 }

@@ -44,9 +44,9 @@ pub fn judge(setup: Setup) -> Outcome {
   hyperperiod = task_set.hyperperiod(setup.tasks) else (task_set.max_run_ticks + 1)
   var run = PacedRun(setup), watch = Watch(setup.tasks, run.simulation.state())
   while run.simulation.now() + hyperperiod <= setup.ticks {
-    invariant run.simulation.setup == setup and misses_in(run.simulation.spans).is_empty()
-    invariant 0 <= watch.marked_at <= end_of(run.simulation.spans)
-    invariant has_state_at(setup, watch.marked_at, watch.marked)
+    // Nothing has missed so far, and the mark is a state that every such run passes through.
+    invariant misses_in(run.simulation.spans).is_empty()
+      and has_state_at(setup, watch.marked_at, watch.marked)
 
     tick = run.simulation.now() + hyperperiod
     if first_miss_by(edit run, tick) is some(missed_at) { return misses(missed_at) }
@@ -62,7 +62,6 @@ pub fn judge(setup: Setup) -> Outcome {
   // The watch may be late. But once a state has repeated, so has each after it, including the last.
   if not watch.is_latest_new
       and last_seen_before(setup, hyperperiod, last_tick, last_state) is some(from) {
-    proof every_run.is_a_repeat(setup, from, last_tick, last_state)
     return schedulable(setup, first_repeat(setup, hyperperiod, Repeat { from, to: last_tick }))
   }
 
@@ -132,7 +131,6 @@ fn last_seen_before(setup: Setup, hyperperiod: Int, tick: Int, state: [TaskState
   var run = PacedRun(setup), seen_at: Int? = none, earlier = 0
   while earlier < tick {
     invariant run.simulation.setup == setup and 0 <= end_of(run.simulation.spans) <= earlier
-    invariant if seen_at is some(from) { 0 <= from < tick and has_state_at(setup, from, state) }
 
     if state_at(edit run, earlier) == state { seen_at = earlier }
     earlier += hyperperiod
@@ -153,10 +151,6 @@ fn first_repeat(setup: Setup, hyperperiod: Int, known: Repeat) -> Repeat {
 
   var behind = PacedRun(setup), ahead = PacedRun(setup), from = 0
   while from < known.from {
-    invariant behind.simulation.setup == setup and 0 <= end_of(behind.simulation.spans) <= from
-    invariant ahead.simulation.setup == setup
-      and end_of(ahead.simulation.spans) <= from + known.to - known.from
-
     to = from + known.to - known.from
     state = state_at(edit behind, from)
     if state_at(edit ahead, to) == state {
@@ -188,10 +182,6 @@ fn first_miss_by(edit run: PacedRun, tick: Int) -> Int? {
   }
 
   while run.next_by(tick) is some(span) {
-    invariant run.simulation.setup == old run.simulation.setup
-      and end_of(run.simulation.spans) <= tick
-    invariant misses_in(run.simulation.spans).is_empty()
-
     if not span.misses.is_empty() {
       proof every_run.share_a_first_miss(setup, run.simulation.spans)
       return span.end
