@@ -747,11 +747,74 @@ test "a study's page has its rows, highlights its misses and explains each verdi
     for (verdict, meaning) in [
       ("misses", "A job misses its deadline"),
       ("schedulable", "No deadline is ever missed"),
+      ("schedulable", "repeats forever"),
+      ("schedulable", "within the bound"),
       ("overloaded", "one must be missed later"),
       ("undecided", "hasn't repeated"),
     ] {
       expect text_between(page.body, "<dt><strong>{verdict}<", "</dd>").contains(meaning)
     }
+  })
+}
+
+test "a study and its page agree on the rows that the bound settled" {
+  with_server(() => {
+    ann = sign_up("ann")
+    tasks = [(97, 30, 97), (101, 40, 101), (103, 35, 103), (107, 50, 107), (109, 20, 109)]
+    _ = save_set(ann, "Textbook", tasks)
+    found = finished_study(ann, add_study(ann, 1, 1, 4, `,"max_ticks":10000`).int_at("id"))
+    expect found.int_at("fewest_processors") == 3
+    expect found.json_at("rows.2")
+      == `{"processors":3,"verdict":"schedulable","ticks":10000,"repeats_from":null,`
+        + `"within_bound":true}`
+
+    page = ann.get("/studies/1/page")
+    expect page.contains("Fewest processors: <strong>3</strong>")
+    expect table_rows(page) == [
+      "1|misses|103||no|A deadline was missed|",
+      "2|undecided|10000||no|The limit came|",
+      "3|schedulable|10000||yes|The limit came, and the bound settled it|",
+      "4|schedulable|10000||yes|The limit came, and the bound settled it|",
+    ]
+  })
+}
+
+test "a row that repeated says so on its page, though it's within the bound" {
+  with_server(() => {
+    ann = sign_up("ann")
+    _ = save_set(ann, "Thirds", List.filled(5, (3, 1, 3)))
+    _ = finished_study(ann, add_study(ann, 1, 1, 2, `,"max_ticks":3`).int_at("id"))
+    expect table_rows(ann.get("/studies/1/page"))
+      == ["1|misses|3||no|A deadline was missed|", "2|schedulable|3|0|yes|The schedule repeated|"]
+  })
+}
+
+// A set then comes with the study that the lab saved for five thirds, before the bound could settle
+// a row.
+const create_older_study: Sql = """
+  create function add_older() returns trigger language plpgsql as $$ begin
+    insert into study
+      (member_id, task_set_id, migration_cost, min_processors, max_processors, max_ticks, findings)
+    values (new.member_id, new.id, 0, 2, 2, 2,
+      '[\{"processors":2,"verdict":"undecided","ticks":2,"repeats_from":null,"within_bound":true}]');
+    return null;
+  end $$;
+  create trigger older after insert on task_set for each row execute function add_older()
+  """
+
+test "an older study keeps its rows, and its page and its fewest processors agree with them" {
+  test_db.run(main, database.Migrations.steps, inserts: [create_older_study], () => {
+    ann = sign_up("ann")
+    _ = save_set(ann, "Thirds", List.filled(5, (3, 1, 3)))
+    newer = finished_study(ann, add_study(ann, 1, 2, 2, `,"max_ticks":2`).int_at("id"))
+    expect newer.int_at("fewest_processors") == 2
+
+    older = ann.get("/studies/1")
+    expect older.text_at("rows.0.verdict") == "undecided"
+    expect older.json_at("fewest_processors") == "null"
+    page = ann.get("/studies/1/page")
+    expect table_rows(page) == ["2|undecided|2||yes|The limit came|"]
+    expect page.contains("Fewest processors: <strong>none</strong>")
   })
 }
 

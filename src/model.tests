@@ -251,5 +251,19 @@ pub fn outcome_of(setup: Setup) -> Outcome {
   work = setup.tasks.sum(task => length / task.period * task.execution_time)
   must_miss =
     work > setup.processors * length or setup.tasks.any(task => task.execution_time > task.period)
-  Outcome { verdict: if must_miss { :overloaded } else { :undecided }, ticks: setup.ticks }
+  if must_miss { return Outcome { verdict: :overloaded, ticks: setup.ticks } }
+
+  may_pay = setup.migration_cost > 0 and 1 < setup.processors < setup.tasks.size
+  is_settled = is_within_bound(setup) and not may_pay
+  Outcome { verdict: if is_settled { :schedulable } else { :undecided }, ticks: setup.ticks }
+}
+
+pub fn is_within_bound(setup: Setup) -> Bool {
+  windows = setup.tasks.map(task => min(task.period, task.deadline))
+  var one = 1  // Every window divides this.
+  for window in windows { one *= window / one.gcd(window) }
+
+  densities = List.filled_by(windows.size, i => setup.tasks[i].execution_time * one / windows[i])
+  largest = densities.max() else panic("a set has a task")
+  densities.sum() <= setup.processors * one - (setup.processors - 1) * largest
 }

@@ -73,19 +73,74 @@ test "one more processor can cause a miss" {
   expect fewest_processors(rows) == 3
 }
 
-test "the bound stands beside the verdict" {
+test "a row that misses or repeats says so, wherever it stands to the bound" {
   thirds = List.filled(5, (3, 1, 3))
   expect shown(rows_of(thirds, 1, 2)) == "(1, misses, 3, null, false), (2, schedulable, 3, 0, true)"
   expect shown(rows_of(thirds + [(1_000_000_000, 1, 1_000_000_000)], 2, 2, max_ticks: 100))
     == "(2, undecided, 100, null, false)"
 }
 
-test "a null hyperperiod never repeats" {
+test "a null hyperperiod never repeats, but the bound can settle it" {
   tasks = [(1_000_000_000, 1, 1_000_000_000), (999_999_999, 1, 999_999_999)]
-  expect shown(rows_of(tasks, 1, 1)) == "(1, undecided, 10000000000000, null, true)"
+  expect shown(rows_of(tasks, 1, 1)) == "(1, schedulable, 10000000000000, null, true)"
+  expect fewest_processors(rows_of(tasks, 1, 1)) == 1
 }
 
 test "a hyperperiod that's nearly as long as the longest run can still repeat" {
   tasks = [(1_000_000_000, 1, 9), (999_900_000, 1, 9)]
   expect shown(rows_of(tasks, 1, 1)) == "(1, schedulable, 9999000000000, 0, true)"
+}
+
+// ## Rows that the limit cuts short
+
+test "the bound settles a textbook set on the counts that it's within" {
+  tasks = [(97, 30, 97), (101, 40, 101), (103, 35, 103), (107, 50, 107), (109, 20, 109)]
+  rows = rows_of(tasks, 1, 4, max_ticks: 10_000)
+  expect shown(rows)
+    == "(1, misses, 103, null, false), (2, undecided, 10000, null, false), "
+      + "(3, schedulable, 10000, null, true), (4, schedulable, 10000, null, true)"
+  expect fewest_processors(rows) == 3
+}
+
+test "it settles a set that's exactly on it, unless the schedule has repeated" {
+  thirds = List.filled(5, (3, 1, 3))
+  expect shown(rows_of(thirds, 1, 2, max_ticks: 2))
+    == "(1, overloaded, 2, null, false), (2, schedulable, 2, null, true)"
+  expect shown(rows_of(thirds, 1, 2, max_ticks: 3))
+    == "(1, misses, 3, null, false), (2, schedulable, 3, 0, true)"
+}
+
+test "it doesn't settle one that's barely over it" {
+  tasks = List.filled(5, (3, 1, 3)) + [(1_000_000_000, 1, 1_000_000_000)]
+  rows = rows_of(tasks, 2, 3, max_ticks: 100)
+  expect shown(rows) == "(2, undecided, 100, null, false), (3, schedulable, 100, null, true)"
+  expect fewest_processors(rows) == 3
+}
+
+test "it goes by a deadline that's shorter than its period" {
+  tasks = List.filled(4, (100, 10, 20))
+  (short, whole) = (rows_of(tasks, 2, 3, max_ticks: 50), rows_of(tasks, 2, 3, max_ticks: 100))
+  expect shown(short) == "(2, undecided, 50, null, false), (3, schedulable, 50, null, true)"
+  expect shown(whole) == "(2, schedulable, 100, 0, false), (3, schedulable, 100, 0, true)"
+  expect fewest_processors(short) == 3 and fewest_processors(whole) == 2
+}
+
+test "it goes by a period that's shorter than its deadline" {
+  expect shown(rows_of(List.filled(3, (4, 2, 8)), 2, 2, max_ticks: 3))
+    == "(2, schedulable, 3, null, true)"
+}
+
+test "it doesn't settle a set whose migrations could make it miss" {
+  tasks = [(3, 1, 3), (4, 2, 4), (8, 4, 8)]
+  expect shown(rows_of(tasks, 2, 2, cost: 3)) == "(2, misses, 16, null, true)"
+  expect shown(rows_of(tasks, 2, 2, cost: 3, max_ticks: 15)) == "(2, undecided, 15, null, true)"
+  expect shown(rows_of(tasks, 2, 2, max_ticks: 15)) == "(2, schedulable, 15, null, true)"
+}
+
+test "a cost doesn't matter on one processor, or on one for each task" {
+  rows = rows_of([(7, 1, 7), (11, 3, 11), (13, 4, 13)], 1, 4, cost: 1_000_000_000, max_ticks: 5)
+  expect shown(rows)
+    == "(1, schedulable, 5, null, true), (2, undecided, 5, null, true), "
+      + "(3, schedulable, 5, null, true), (4, schedulable, 5, null, true)"
+  expect fewest_processors(rows) == 1
 }

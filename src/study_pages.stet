@@ -75,8 +75,10 @@ fn show(member: SignedIn<Text>, edit tx: Tx, id: Int) -> Response {
     <p>The limit is {asked.max_ticks.with_noun("tick", "ticks")}, or the longest run that the lab
     accepts if that's shorter. Each count is judged by itself, since one more processor can cause a
     miss.</p>
-    <p>The bound is the Goossens–Funk–Baruah test, which doesn't change a verdict. A set outside it
-    may still be schedulable, and one within it may still miss if migrations have a cost.</p>
+    <p>The bound is the Goossens–Funk–Baruah test. A set outside it may still be schedulable, and one
+    within it may still miss if migrations have a cost. So it only settles a row if the cost is 0, or
+    if no job can migrate, as there's one processor or there are no more tasks than processors. An
+    older study may have been computed before the lab used the bound in this way.</p>
     """)
 }
 
@@ -101,6 +103,7 @@ fn result_row(row: StudyRow) -> Html {
   within: Html = if row.within_bound { "yes" } else { "no" }
   reason: Html = match row.verdict {
     :misses => "A deadline was missed"
+    :schedulable if row.repeats_from is none => "The limit came, and the bound settled it"
     :schedulable => "The schedule repeated"
     :overloaded | :undecided => "The limit came"
   }
@@ -113,16 +116,17 @@ fn explanation(verdict: Verdict) -> Html {
   meaning: Html = match verdict {
     :misses => "A job misses its deadline at that tick, and none does before it."
     :schedulable => """
-      No deadline is ever missed, however long the run. At that tick everything is just as it was at
-      the earlier one, so the schedule between them repeats forever.
+      No deadline is ever missed, however long the run. Either everything at that tick is just as it
+      was at the earlier one, so the schedule between them repeats forever. Or the limit came first,
+      but the set is within the bound and its jobs pay nothing for migrations.
       """
     :overloaded => """
       No deadline is missed up to the limit, but one must be missed later. The set has more work than
       the processors can do, or a task needs more time than its period.
       """
     :undecided => """
-      No deadline is missed up to the limit, but the schedule hasn't repeated by then. A longer run
-      may or may not miss.
+      No deadline is missed up to the limit, but the schedule hasn't repeated by then, and the bound
+      didn't settle it. A longer run may or may not miss.
       """
   }
 

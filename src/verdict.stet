@@ -1,4 +1,5 @@
-// Settles whether a set is schedulable, by following its schedule until it misses or repeats.
+// Settles whether a set is schedulable, by following its schedule until it misses or repeats. If
+// the limit comes first, the Goossens–Funk–Baruah bound may still settle it.
 //
 // A backlog can grow for millions of hyperperiods, so this keeps just a few states, and simulates
 // again to get back the others.
@@ -13,6 +14,7 @@ import ./task_set { Tasks }
 pub type Verdict = misses | schedulable | overloaded | undecided
 pub Verdict is Json
 
+// One that's schedulable with no `repeats_from` was settled by the bound.
 pub data Outcome { verdict: Verdict, ticks: Int, repeats_from: Int? = none }
 
 // What a verdict promises of every run with this set, count and cost, however long it is.
@@ -36,9 +38,14 @@ pub fn judge(setup: Setup) -> Outcome {
   }
 
   claim if succeeds {
-    (result.repeats_from is not none) == (result.verdict is :schedulable)
-      and if result.repeats_from is some(from) { repeats(setup, from, result.ticks) }
+    if result.repeats_from is some(from) {
+      result.verdict is :schedulable and repeats(setup, from, result.ticks)
+    } else if result.verdict is :schedulable {
+      result.ticks == setup.ticks and is_settled_by_bound(setup)
+    }
   }
+
+  claim if succeeds and result.verdict is :undecided { not is_settled_by_bound(setup) }
 
   // A hyperperiod that's none is longer than any run, so none of its multiples is reached.
   hyperperiod = task_set.hyperperiod(setup.tasks) else (task_set.max_run_ticks + 1)
@@ -65,8 +72,23 @@ pub fn judge(setup: Setup) -> Outcome {
     return schedulable(setup, first_repeat(setup, hyperperiod, Repeat { from, to: last_tick }))
   }
 
-  is_overloaded = task_set.is_overloaded(setup.tasks, setup.processors)
-  Outcome { verdict: if is_overloaded { :overloaded } else { :undecided }, ticks: setup.ticks }
+  Outcome { verdict: verdict_at_limit(setup), ticks: setup.ticks }
+}
+
+fn verdict_at_limit(setup: Setup) -> Verdict {
+  if task_set.is_overloaded(setup.tasks, setup.processors) { return :overloaded }
+  if is_settled_by_bound(setup) { :schedulable } else { :undecided }
+}
+
+// The bound doesn't allow for migration costs, so a set within it can miss if its jobs pay any.
+fn is_settled_by_bound(setup: Setup) -> Bool {
+  migrations_cost_nothing(setup) and task_set.is_within_bound(setup.tasks, setup.processors)
+}
+
+// A job can't move if there's one processor. Nor does it if each task can have its own, since it's
+// never preempted.
+fn migrations_cost_nothing(setup: Setup) -> Bool {
+  setup.migration_cost == 0 or setup.processors == 1 or setup.tasks.size <= setup.processors
 }
 
 fn misses(tick: Int) -> Outcome { Outcome { verdict: :misses, ticks: tick } }

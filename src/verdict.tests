@@ -64,6 +64,47 @@ test "a much longer run bears out each verdict" {
   expect seen.size == Verdict.all.size
 }
 
+// Each set has as many tasks as would fit within the bound, whose deadlines may be short or long.
+fn setups_within_bound(count: Size) -> List<Setup> {
+  var rng = random.new(4)
+  List.filled_by(count, _ => {
+    var setup = Setup {
+      tasks: [Task { period: 2 + rng.below(9), execution_time: 1, deadline: 1 + rng.below(20) }],
+      processors: 1 + rng.below(4),
+      migration_cost: rng.below(3) * rng.below(8),
+      ticks: 1 + rng.below(30),
+    }
+
+    for _ in 0..20 {
+      period = 2 + rng.below(15)
+      deadline = 1 + rng.below(2 * period)
+      task = Task { period, execution_time: 1 + rng.below(min(period, deadline)), deadline }
+      larger = Setup { ..setup, tasks: setup.tasks + [task] }
+      if model.is_within_bound(larger) { setup = larger }
+    }
+
+    setup
+  })
+}
+
+test "a set that the bound settles misses nothing in a much longer run, whatever the cost" {
+  var settled = 0, settled_with_cost = 0, late_misses = 0
+  for setup in setups_within_bound(1_000) {
+    outcome = judge(setup)
+    expect outcome == model.outcome_of(setup)
+
+    first_miss = summary.summarize(Setup { ..setup, ticks: 1_000 }).first_miss_tick
+    if outcome.verdict is :undecided and first_miss is not none { late_misses += 1 }
+    if outcome.verdict is :schedulable and outcome.repeats_from is none {
+      expect first_miss is none
+      settled += 1
+      if setup.migration_cost > 0 { settled_with_cost += 1 }
+    }
+  }
+
+  expect settled >= 200 and settled_with_cost >= 50 and late_misses >= 10
+}
+
 test "a job that runs through many hyperperiods has a new state at each" {
   tasks = [Task { period: 1, execution_time: 1_000, deadline: 5_000 }]
   setup = Setup { tasks, processors: 1, migration_cost: 0, ticks: 5_004 }
