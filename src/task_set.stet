@@ -1,6 +1,7 @@
 // Periodic tasks, and the figures that describe a set of them.
 import big { Nat }
 import json { Json }
+import ./density
 import ./dispatch { ProcessorCount }
 
 pub const max_tasks = 1_000
@@ -43,14 +44,30 @@ pub fn is_overloaded(tasks: Tasks, processors: ProcessorCount) -> Bool {
 // The Goossens–Funk–Baruah test, with no rounding. On m processors, the densities' sum can be up to
 // m - (m - 1) * the largest.
 pub fn is_within_bound(tasks: Tasks, processors: ProcessorCount) -> Bool {
+  claim result == density.meets_bound(tasks, processors)
+
   var sum = Fraction.zero(), densest = tasks[0]
-  for task in tasks {
+  for at, task in tasks {
+    invariant sum.denominator.value() == density.unit(tasks[..at])
+      and sum.numerator.value() == density.total(tasks[..at], density.unit(tasks[..at]))
+    invariant tasks.has(densest)
+      and every other in tasks[..at] { density.is_at_most(other, densest) }
+
+    proof density.adds_one(tasks[..at], task)
+    prove tasks[..at + 1] == tasks[..at] + [task]
+    prove every other in tasks[..at] {
+      if not density.is_at_most(task, densest) { density.is_at_most(other, task) }
+    } by {
+      density.is_transitive(other, densest, task)
+    }
+
     sum.add(task.execution_time, task.window())
     if task.execution_time * densest.window() > densest.execution_time * task.window() {
       densest = task
     }
   }
 
+  proof density.densest_decides(tasks, processors, densest)
   sum.add((processors - 1) * densest.execution_time, densest.window())
   sum.numerator.compare(sum.denominator.mul(nat(processors))) <= 0
 }

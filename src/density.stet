@@ -1,0 +1,111 @@
+// The Goossens–Funk–Baruah bound, as a term for claims. Densities are fractions, so they're counted
+// here in a unit that makes each of them whole. None of this is built into the program.
+import ./task_set { Task }
+
+// The densities' sum can be up to m - (m - 1) * any one of them, and so the largest.
+pub spec fn meets_bound(tasks: [Task], m: Int) -> Bool {
+  one = unit(tasks)
+  every task in tasks { total(tasks, one) + (m - 1) * density(task, one) <= m * one }
+}
+
+pub spec fn window(task: Task) -> Int { min(task.period, task.deadline) }
+
+pub spec fn density(task: Task, one: Int) -> Int { task.execution_time * (one / window(task)) }
+
+pub spec fn total(tasks: [Task], one: Int) -> Int { tasks.sum(task => density(task, one)) }
+
+// What a density of 1 is counted as.
+pub spec fn unit(tasks: [Task]) -> Int {
+  claim result >= 1
+
+  last = tasks.last() else return 1
+  unit(tasks[..tasks.size - 1]) * window(last)
+}
+
+pub spec fn is_whole(task: Task, one: Int) -> Bool { one / window(task) * window(task) == one }
+
+pub spec fn is_at_most(a: Task, b: Task) -> Bool {
+  a.execution_time * window(b) <= b.execution_time * window(a)
+}
+
+// ## No density is rounded
+
+pub proof fn all_are_whole(tasks: [Task]) {
+  claim every task in tasks { is_whole(task, unit(tasks)) }
+
+  if tasks.last() is some(last) {
+    earlier = tasks[..tasks.size - 1]
+    all_are_whole(earlier)
+    divides(last, unit(earlier))
+    prove every task in earlier { is_whole(task, unit(tasks)) } by {
+      scales(task, unit(earlier), window(last))
+    }
+  }
+}
+
+proof fn divides(task: Task, factor: Int) {
+  require factor >= 0
+
+  claim factor * window(task) / window(task) == factor
+}
+
+proof fn scales(task: Task, one: Int, factor: Int) {
+  require is_whole(task, one) and one >= 1 and factor >= 1
+
+  claim is_whole(task, one * factor) and density(task, one * factor) == factor * density(task, one)
+
+  divides(task, one / window(task) * factor)
+}
+
+// ## Working it out with fractions
+
+pub proof fn adds_one(tasks: [Task], task: Task) {
+  spec one = unit(tasks)
+  claim unit(tasks + [task]) == one * window(task)
+  claim total(tasks + [task], one * window(task))
+    == total(tasks, one) * window(task) + one * task.execution_time
+
+  all_are_whole(tasks)
+  divides(task, one)
+  prove every other in tasks {
+    density(other, one * window(task)) == window(task) * density(other, one)
+  } by {
+    scales(other, one, window(task))
+  }
+
+  sum_scaled(tasks, window(task), t => density(t, one), t => density(t, one * window(task)))
+}
+
+pub proof fn is_transitive(a: Task, b: Task, c: Task) {
+  claim if is_at_most(a, b) and is_at_most(b, c) { is_at_most(a, c) }
+}
+
+proof fn keeps_order(a: Task, b: Task, one: Int) {
+  require is_whole(a, one) and is_whole(b, one) and one >= 1 and is_at_most(a, b)
+
+  claim density(a, one) <= density(b, one)
+
+  both = window(a) * window(b)
+  prove density(a, one) * both == a.execution_time * window(b) * one
+  prove density(b, one) * both == b.execution_time * window(a) * one
+  mul_monotonic(a.execution_time * window(b), b.execution_time * window(a), one)
+}
+
+pub proof fn densest_decides(tasks: [Task], m: Int, densest: Task) {
+  require m >= 1 and tasks.has(densest) and every task in tasks { is_at_most(task, densest) }
+
+  spec one = unit(tasks)
+  claim meets_bound(tasks, m)
+    == (total(tasks, one) * window(densest) + one * ((m - 1) * densest.execution_time)
+      <= one * window(densest) * m)
+
+  all_are_whole(tasks)
+  prove every task in tasks {
+    (m - 1) * density(task, one) <= (m - 1) * density(densest, one)
+  } by {
+    keeps_order(task, densest, one)
+  }
+
+  prove meets_bound(tasks, m) == (total(tasks, one) + (m - 1) * density(densest, one) <= m * one)
+  prove density(densest, one) * window(densest) == one * densest.execution_time
+}
