@@ -76,7 +76,7 @@ proof fn same_next_state(a: Run, a_tick: Int, b: Run, b_tick: Int) {
   one_tick.leaves_no_choice(a.setup, state, ours, theirs)
 }
 
-proof fn starts_afresh(setup: Setup, spans: [Span]) {
+pub proof fn starts_afresh(setup: Setup, spans: [Span]) {
   require is_schedule(setup, spans)
 
   claim state_at(setup, spans, 0) == state_at(setup, [], 0)

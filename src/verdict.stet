@@ -5,6 +5,7 @@
 // again to get back the others.
 import json { Json }
 import ./every_run { first_misses_at, has_no_miss_by, has_state_at, never_misses, repeats }
+import ./free_moves
 import ./pacing { PacedRun }
 import ./progress { TaskState }
 import ./schedule { end_of, misses_in }
@@ -88,6 +89,8 @@ fn is_settled_by_bound(setup: Setup) -> Bool {
 // A job can't move if there's one processor. Nor does it if each task can have its own, since it's
 // never preempted.
 fn migrations_cost_nothing(setup: Setup) -> Bool {
+  claim result == free_moves.is_free(setup)
+
   setup.migration_cost == 0 or setup.processors == 1 or setup.tasks.size <= setup.processors
 }
 
