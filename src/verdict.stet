@@ -6,6 +6,7 @@
 import json { Json }
 import ./every_run { first_misses_at, has_no_miss_by, has_state_at, never_misses, repeats }
 import ./free_moves
+import ./gfb
 import ./pacing { PacedRun }
 import ./progress { TaskState }
 import ./schedule { end_of, misses_in }
@@ -83,6 +84,9 @@ fn verdict_at_limit(setup: Setup) -> Verdict {
 
 // The bound doesn't allow for migration costs, so a set within it can miss if its jobs pay any.
 fn is_settled_by_bound(setup: Setup) -> Bool {
+  claim if result { never_misses(setup) }
+
+  proof gfb.never_misses_within_bound(setup)
   migrations_cost_nothing(setup) and task_set.is_within_bound(setup.tasks, setup.processors)
 }
 
