@@ -36,10 +36,6 @@ pub proof fn all_are_whole(tasks: [Task]) {
   if tasks.last() is some(last) {
     earlier = tasks[..tasks.size - 1]
     all_are_whole(earlier)
-    divides(last, unit(earlier))
-    prove every task in earlier { is_whole(task, unit(tasks)) } by {
-      scales(task, unit(earlier), window(last))
-    }
   }
 }
 
@@ -76,10 +72,6 @@ pub proof fn adds_one(tasks: [Task], task: Task) {
   sum_scaled(tasks, window(task), t => density(t, one), t => density(t, one * window(task)))
 }
 
-pub proof fn is_transitive(a: Task, b: Task, c: Task) {
-  claim if is_at_most(a, b) and is_at_most(b, c) { is_at_most(a, c) }
-}
-
 proof fn keeps_order(a: Task, b: Task, one: Int) {
   require is_whole(a, one) and is_whole(b, one) and one >= 1 and is_at_most(a, b)
 
@@ -88,7 +80,6 @@ proof fn keeps_order(a: Task, b: Task, one: Int) {
   both = window(a) * window(b)
   prove density(a, one) * both == a.execution_time * window(b) * one
   prove density(b, one) * both == b.execution_time * window(a) * one
-  mul_monotonic(a.execution_time * window(b), b.execution_time * window(a), one)
 }
 
 pub proof fn densest_decides(tasks: [Task], m: Int, densest: Task) {

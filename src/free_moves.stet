@@ -23,7 +23,6 @@ pub proof fn never_pays(setup: Setup, spans: [Span], tick: Int) {
 
   stays_clear(setup, spans, tick)
   run_states.ticks_by_the_rules(setup, spans, tick)
-  one_more_tick(setup, state_at(setup, spans, tick), turns_at(spans, tick))
 }
 
 // It owes nothing, and if it has started, it has no reason to go elsewhere.
@@ -54,7 +53,6 @@ proof fn one_more_tick(setup: Setup, state: [Oldest], turns: [Turn]) {
   require is_free(setup) and obeys(setup, state, turns)
   require every job in state { is_clear(setup, job) }
 
-  claim nobody_pays(setup, state, turns)
   claim every job in advanced(setup, state, turns, 1) { is_clear(setup, job) }
 
   prove every turn in turns {

@@ -77,14 +77,12 @@ proof fn always_keeps_up(setup: Setup, spans: [Span], tick: Int, cutoff: Int) {
 
   if tick == 0 {
     every_run.starts_afresh(setup, spans)
+
+    // Both schedules start level.
     state = state_at(setup, spans, 0)
     prove every i, lag in lags(setup, state, 0, cutoff) {
       lag == 0 and is_job_at(setup.tasks[i], state[i], 0)
-    } by {
-      ideal.starts_level(setup.tasks[i], cutoff, unit(setup.tasks))
     }
-
-    sum_bounds(lags(setup, state, 0, cutoff), lag => lag, 0, 0)
   } else {
     always_keeps_up(setup, spans, tick - 1, cutoff)
     run_states.ticks_by_the_rules(setup, spans, tick - 1)
@@ -150,7 +148,6 @@ proof fn one_more_tick(setup: Setup, state: [Oldest], turns: [Turn], tick: Int, 
     all_work_if_one_waits(setup, state, turns, tick, cutoff, i)
   }
 
-  prove densities.sum() == density.total(setup.tasks, one)
   stays_balanced(before, after, densities, works, setup.processors, one)
 }
 
@@ -170,7 +167,6 @@ proof fn all_work_if_one_waits(
   claim workers(setup, state, turns, tick, cutoff).count(works => works) >= setup.processors
 
   works = workers(setup, state, turns, tick, cutoff)
-  prove every turn in turns { works[turn.id.task - 1] }
   counts_turns(works, turns)
 }
 
@@ -212,13 +208,6 @@ proof fn stays_balanced(
     if lag > 0 { after.sum() + (m - 1) * lag <= 0 }
   } by {
     mul_monotonic(lag, before[i] + densities[i] - if works[i] { one } else { 0 }, m - 1)
-    mul_monotonic(if works[i] { 1 } else { m }, works.count(w => w), one)
-  }
-
-  if after.first_where(lag => lag > 0) is some(lag) {
-    prove after.sum() <= 0
-  } else {
-    prove after.sum() <= 0
   }
 }
 

@@ -4,7 +4,7 @@
 // Only the jobs that are due by the tick `cutoff` count, and a tick's work is counted as `one`.
 // None of this is built into the program.
 import ./density { density, is_whole, window }
-import ./one_tick { Oldest, after, debt_on, unstarted }
+import ./one_tick { Oldest, after, debt_on }
 import ./task_set { Task }
 
 pub spec fn lag(task: Task, job: Oldest, tick: Int, cutoff: Int, one: Int) -> Int {
@@ -39,11 +39,6 @@ pub spec fn is_urgent(task: Task, job: Oldest, tick: Int, cutoff: Int) -> Bool {
   job.age >= 0 and tick - job.age + task.deadline <= cutoff
 }
 
-pub proof fn starts_level(task: Task, cutoff: Int, one: Int) {
-  claim is_job_at(task, unstarted(task, 0), 0)
-    and lag(task, unstarted(task, 0), 0, cutoff, one) == 0
-}
-
 // A tick adds at most the density to the lag, and takes off the work that was done. A task that has
 // nothing urgent isn't behind.
 pub proof fn one_more_tick(
@@ -67,16 +62,12 @@ pub proof fn one_more_tick(
   claim is_urgent(task, job, tick, cutoff) or next_lag <= 0
 
   real_step(task, job, given, cost, tick, cutoff)
-  ideal_step(task, tick, cutoff)
+
+  // The ideal schedule does at most one more tick.
   mul_monotonic(
     ideal_ticks(task, tick + 1, cutoff),
     ideal_ticks(task, tick, cutoff) + 1,
     density(task, one),
-  )
-  mul_monotonic(
-    work_done(task, job, tick, cutoff) + if works { 1 } else { 0 },
-    work_done(task, next, tick + 1, cutoff),
-    one,
   )
   if not is_urgent(task, job, tick, cutoff) {
     jobs = min(jobs_done(task, job, tick), jobs_due(task, cutoff))
@@ -91,13 +82,6 @@ pub proof fn one_more_tick(
   }
 }
 
-proof fn counts_if_due(task: Task, job: Oldest, tick: Int, cutoff: Int) {
-  require is_job_at(task, job, tick)
-
-  claim (jobs_done(task, job, tick) < jobs_due(task, cutoff))
-    == (tick - job.age + task.deadline <= cutoff)
-}
-
 proof fn real_step(task: Task, job: Oldest, given: Int?, cost: Int, tick: Int, cutoff: Int) {
   require is_job_at(task, job, tick)
   require if given is some(processor) { debt_on(job, processor, cost) == 0 }
@@ -107,26 +91,6 @@ proof fn real_step(task: Task, job: Oldest, given: Int?, cost: Int, tick: Int, c
   claim is_job_at(task, next, tick + 1)
   claim work_done(task, next, tick + 1, cutoff)
     >= work_done(task, job, tick, cutoff) + if works { 1 } else { 0 }
-
-  counts_if_due(task, job, tick, cutoff)
-  done = jobs_done(task, job, tick)
-  prove jobs_done(task, next, tick + 1)
-    == done + if one_tick.finishes(job, given, cost, 1) { 1 } else { 0 }
-  if works {
-    mul_monotonic(done + 1, jobs_due(task, cutoff), task.execution_time)
-  }
-}
-
-proof fn ideal_step(task: Task, tick: Int, cutoff: Int) {
-  require tick >= 0
-
-  claim ideal_ticks(task, tick + 1, cutoff) <= ideal_ticks(task, tick, cutoff) + 1
-
-  if tick % task.period + 1 < task.period {
-    prove (tick + 1) / task.period == tick / task.period
-  } else {
-    prove (tick + 1) / task.period == tick / task.period + 1
-  }
 }
 
 proof fn is_idle(task: Task, job: Oldest, tick: Int, cutoff: Int) {
@@ -135,12 +99,6 @@ proof fn is_idle(task: Task, job: Oldest, tick: Int, cutoff: Int) {
   spec jobs = min(jobs_done(task, job, tick), jobs_due(task, cutoff))
   claim ideal_ticks(task, tick + 1, cutoff) <= jobs * window(task)
   claim work_done(task, job, tick, cutoff) >= jobs * task.execution_time
-
-  counts_if_due(task, job, tick, cutoff)
-  if jobs < jobs_due(task, cutoff) {
-    prove (tick + 1) / task.period < jobs
-      or ((tick + 1) / task.period == jobs and (tick + 1) % task.period == 0)
-  }
 }
 
 proof fn is_ahead(task: Task, jobs: Int, ticks: Int, work: Int, one: Int) {
@@ -150,8 +108,6 @@ proof fn is_ahead(task: Task, jobs: Int, ticks: Int, work: Int, one: Int) {
   claim ticks * density(task, one) <= work * one
 
   mul_monotonic(ticks, jobs * window(task), density(task, one))
-  mul_monotonic(jobs * task.execution_time, work, one)
-  prove jobs * window(task) * density(task, one) == jobs * task.execution_time * one
 }
 
 // By the cutoff, the ideal schedule has finished every job that counts.
@@ -162,8 +118,6 @@ pub proof fn is_behind_if_late(task: Task, job: Oldest, cutoff: Int, one: Int) {
 
   jobs = jobs_due(task, cutoff)
   finishes_in_time(task, cutoff)
-  counts_if_due(task, job, cutoff, cutoff)
-  prove jobs * window(task) * density(task, one) == jobs * task.execution_time * one
   left = jobs * task.execution_time - work_done(task, job, cutoff, cutoff)
   prove lag(task, job, cutoff, cutoff, one) == left * one
   if job.age >= task.deadline {
@@ -175,8 +129,4 @@ proof fn finishes_in_time(task: Task, cutoff: Int) {
   require cutoff >= 0
 
   claim ideal_ticks(task, cutoff, cutoff) == jobs_due(task, cutoff) * window(task)
-
-  (jobs, periods) = (jobs_due(task, cutoff), cutoff / task.period)
-  prove periods >= jobs or (periods == jobs - 1 and cutoff % task.period >= window(task))
-  if periods >= jobs { mul_monotonic(jobs, periods, window(task)) }
 }

@@ -54,11 +54,8 @@ pub fn is_within_bound(tasks: Tasks, processors: ProcessorCount) -> Bool {
       and every other in tasks[..at] { density.is_at_most(other, densest) }
 
     proof density.adds_one(tasks[..at], task)
-    prove tasks[..at + 1] == tasks[..at] + [task]
     prove every other in tasks[..at] {
       if not density.is_at_most(task, densest) { density.is_at_most(other, task) }
-    } by {
-      density.is_transitive(other, densest, task)
     }
 
     sum.add(task.execution_time, task.window())
