@@ -1,7 +1,9 @@
 // What a study finds: a verdict for each processor count in its range.
 import json { Json }
 import sql { Row }
+import ./density
 import ./dispatch { ProcessorCount }
+import ./free_moves
 import ./progress { MigrationCost }
 import ./runs
 import ./simulation { Setup }
@@ -52,7 +54,11 @@ spec fn Study.is_true(self, tasks: Tasks, row: StudyRow) -> Bool {
     ticks: @max_ticks,
   }
 
+  bound_applies = row.within_bound and free_moves.is_free(setup)
   verdict.is_true_of(setup, row.verdict, row.ticks)
+    and row.within_bound == density.meets_bound(tasks, row.processors)
+    and (if row.verdict is :undecided { not bound_applies })
+    and if row.verdict is :schedulable and row.repeats_from is none { bound_applies }
 }
 
 fn Study.row(self, tasks: Tasks, processors: ProcessorCount) -> StudyRow {
