@@ -78,6 +78,12 @@ try:
         assert (verdict, repeats_from, within_bound) == ("undecided", None, processors >= 250)
         assert size(ticks, processors) <= 100_000_000 < size(ticks + 1, processors)
     assert expect(200, "GET", f"{study}/page").read().count(b"<td>undecided</td>") == 8
+
+    # With no cost to pay, the bound settles the count that's within it.
+    _, study = add_study([(p, p // 5, p) for p in periods], 249, 250, cost=0)
+    assert rows_of(study) == [rows[0], (250, "schedulable", rows[1][2], None, True)]
+    assert json.load(wait_for(study))["fewest_processors"] == 250
+    assert expect(200, "GET", f"{study}/page").read().count(b"the bound settled it") == 1
 finally:
     server.kill()
     server.wait()
