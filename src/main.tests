@@ -279,6 +279,21 @@ test "a small run has its summary at once" {
   })
 }
 
+test "a task whose late jobs never finish looks late, in a small run and in a large one" {
+  with_server(() => {
+    ann = sign_up("ann")
+    _ = save_set(ann, "Endless", [(2, 1_000_000, 2)])
+    ticks = each(2, 1_000)
+    _ = add_run(ann, 1, ",\"ticks\":{ticks}", processors: 256)
+    expect becomes_true(1m, () => ann.get("/runs/1/summary").status() == 200)
+
+    totals = ann.get("/runs/1/summary")
+    expect totals.int_at("misses") == ticks / 2 and totals.int_at("jobs_finished") == 0
+    expect totals.json_at("tasks.0.worst_response_time") == "1000000"
+    expect totals.json_at("tasks.0.worst_tardiness") == "999998"
+  })
+}
+
 test "a run whose size is just 100,000 is summarized before it's accepted" {
   with_server(() => {
     ann = sign_up("ann")

@@ -1,4 +1,5 @@
 import ./model { SmallRun }
+import ./task_set { Task }
 
 test "a summary has the model's totals" (run: SmallRun) {
   expect summarize(run.setup()) == model.summary_of(run.setup())
@@ -6,4 +7,40 @@ test "a summary has the model's totals" (run: SmallRun) {
 
 test "so has that of a set whose jobs often migrate" {
   for setup in model.busy_runs() { expect summarize(setup) == model.summary_of(setup) }
+}
+
+// ## Worst times
+
+// Each task is its period, its execution time and its deadline. Returns each one's misses, jobs
+// finished, worst response time and worst tardiness.
+fn figures_of(
+  times: [(Int, Int, Int)],
+  ticks: Int,
+  processors: Int = 1,
+  cost: Int = 0,
+) -> List<(Int, Int, Int?, Int?)> {
+  tasks =
+    times.map(((period, execution_time, deadline)) => { Task { period, execution_time, deadline } })
+
+  summarize(Setup { tasks, processors, migration_cost: cost, ticks }).tasks.map(task => {
+    (task.misses, task.jobs_finished, task.worst_response_time, task.worst_tardiness)
+  })
+}
+
+test "an unfinished job counts toward the worst times once it has missed its deadline" {
+  tasks = [(20, 9, 20), (10, 6, 10)]
+  expect figures_of(tasks, 20) == [(0, 1, 15, 0), (1, 1, 11, 1)]
+  expect figures_of(tasks, 19)[1] == (0, 1, 6, 0)
+}
+
+test "only the oldest of a backlog counts" {
+  expect figures_of([(1, 2, 1)], 10) == [(10, 5, 7, 6)]
+  expect figures_of([(1, 2, 1)], 11) == [(11, 5, 7, 6)]
+}
+
+test "a late job has its migration to pay for before it can finish" {
+  tasks = [(4, 2, 2), (20, 5, 6), (20, 4, 8)]
+  expect figures_of(tasks, 7, processors: 2, cost: 4)[2] == (0, 0, none, none)
+  expect figures_of(tasks, 8, processors: 2, cost: 4)[2] == (1, 0, 11, 3)
+  expect figures_of(tasks, 20, processors: 2, cost: 4)[2] == (1, 1, 11, 3)
 }
