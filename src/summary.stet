@@ -74,10 +74,17 @@ pub proof fn still_adds_up(before: Summary, after: Summary, setup: Setup, spans:
 spec data Simulated { spans: List<Span> }
 
 pub spec fn Summary.is_for_whole_run(self, setup: Setup) -> Bool {
-  any run: Simulated {
+  @shows_who_is_late() and any run: Simulated {
     schedule.is_whole_run(setup, run.spans) and @adds_up(setup, run.spans)
   }
 }
+
+// A task that missed never looks on time, and one that didn't never looks late.
+pub spec fn Summary.shows_who_is_late(self) -> Bool {
+  every task in @tasks { task.looks_late() == (task.misses > 0) }
+}
+
+pub spec fn TaskSummary.looks_late(self) -> Bool { @worst_tardiness is some(ticks) and ticks > 0 }
 
 // Returns the summary that the run's first span is added to.
 pub fn Summary.new(setup: Setup) -> Summary {

@@ -11,6 +11,34 @@ test "so has that of a set whose jobs often migrate" {
 
 // ## Worst times
 
+// Goes through the run's summary at each length, up to its own.
+fn expect_sound_worst_times(setup: Setup) {
+  var shorter = Summary(setup)
+  for ticks in 1..=setup.ticks {
+    longer = summarize(Setup { ..setup, ticks })
+    for i, task in longer.tasks {
+      expect ((task.worst_tardiness else 0) > 0) == (task.misses > 0)
+      expect ((task.worst_response_time else 0) > setup.tasks[i].deadline) == (task.misses > 0)
+
+      before = shorter.tasks[i]
+      expect (task.worst_tardiness else -1) >= (before.worst_tardiness else -1)
+      expect (task.worst_response_time else -1) >= (before.worst_response_time else -1)
+    }
+
+    shorter = longer
+  }
+}
+
+test "a task looks late exactly if it missed, and a longer run never lowers its worst times" (
+  run: SmallRun,
+) {
+  expect_sound_worst_times(run.setup())
+}
+
+test "so it is in sets whose jobs often migrate" {
+  for setup in model.busy_runs().first_items(60) { expect_sound_worst_times(setup) }
+}
+
 // Each task is its period, its execution time and its deadline. Returns each one's misses, jobs
 // finished, worst response time and worst tardiness.
 fn figures_of(
