@@ -16,6 +16,7 @@
 10. A row's memory doesn't grow with how far it looks.
 11. The bound only changes a row that would have been `undecided`, and only its verdict.
 12. A study's page and its `fewest_processors` always agree with its rows.
+13. In a new summary, a task's worst tardiness is above 0 exactly when it has a miss, and a longer run never lowers either of its worst times.
 
 ## Other rules
 - Every task releases its first job at tick 0. A deadline may be shorter or longer than the period, and shorter than the execution time.
@@ -26,7 +27,8 @@
 - A job's first start is never a migration, wherever the task's last job ran.
 - A deadline at the very end of a run is judged, and a later one isn't.
 - A timeline that's cut down by `from` and `until` has the misses after `from`, up to and including `until`. So neighboring parts never repeat one.
-- A task's worst response time and tardiness count only its jobs that finished during the run.
+- A task's worst response time and tardiness count its jobs that finished, and its oldest unfinished one if that has missed its deadline. That job is taken to finish at the run's end, plus its work left and its unpaid migration cost, but isn't in `jobs_finished`.
+- A saved summary keeps its figures. So one from before unfinished jobs counted may show a task that missed with no tardiness.
 - Utilization is summed exactly, and then rounded up to six places. Searches use that figure.
 - A set's hyperperiod is null if it's over 10^13 ticks. Such a set can still be run for a number of `ticks`. A search sorts it as the longest, and finds it by `hyperperiod = null` but not by `hyperperiod > 1000`.
 - Anyone who can reach the server may join, and one address may join 600 times an hour.

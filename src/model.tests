@@ -189,12 +189,21 @@ pub fn summary_of(setup: Setup) -> Summary {
     work_ticks: history.ticks.sum(turns => turns.count(turn => not turn.is_paying)),
     migration_ticks: history.ticks.sum(turns => turns.count(turn => turn.is_paying)),
     idle_ticks: history.ticks.sum(turns => setup.processors - turns.size),
-    tasks: List.filled_by(setup.tasks.size, index => summary_of_task(index + 1, history)),
+    tasks: List.filled_by(
+      setup.tasks.size,
+      index => summary_of_task(index + 1, history, setup.ticks),
+    ),
   }
 }
 
-fn summary_of_task(task: Int, history: History) -> TaskSummary {
+fn summary_of_task(task: Int, history: History, end: Int) -> TaskSummary {
   jobs = history.jobs.filter(job => job.id.task == task)
+  var timed = copy jobs
+  if edit timed.first_where(job => job.work_left > 0) is some(oldest)
+      and history.misses.any(miss => miss.id == oldest.id) {
+    oldest.finished_at = end + oldest.work_left + oldest.owed
+  }
+
   TaskSummary {
     task,
     jobs_released: jobs.size,
@@ -202,8 +211,8 @@ fn summary_of_task(task: Int, history: History) -> TaskSummary {
     misses: history.misses.count(miss => miss.id.task == task),
     preemptions: jobs.sum(job => job.preemptions),
     migrations: jobs.sum(job => job.migrations),
-    worst_response_time: jobs.filter_map(job => (try job.finished_at) - job.release).max(),
-    worst_tardiness: jobs.filter_map(job => max((try job.finished_at) - job.deadline, 0)).max(),
+    worst_response_time: timed.filter_map(job => (try job.finished_at) - job.release).max(),
+    worst_tardiness: timed.filter_map(job => max((try job.finished_at) - job.deadline, 0)).max(),
   }
 }
 

@@ -100,6 +100,7 @@ fn summarize_paced(setup: Setup) -> Summary {
     proof summary.still_adds_up(before, totals, setup, paced.simulation.spans)
   }
 
+  totals.add_unfinished(setup, paced.simulation.state())
   totals
 }
 

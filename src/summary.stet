@@ -1,10 +1,12 @@
 // Adds up a run's statistics, a span at a time.
 import json { Json }
-import ./progress { deadline_of, release_of }
+import ./progress { TaskState, release_of }
 import ./schedule { misses_in }
 import ./simulation { Setup, Simulation, Span }
+import ./task_set { Task }
 
-// The worst times are those of the jobs that finished, and are none if no job did.
+// The worst times count the jobs that finished, and the oldest one that didn't if it has missed its
+// deadline. They're none if no job counts.
 pub data TaskSummary {
   task: Int,
   jobs_released: Int,
@@ -126,14 +128,24 @@ pub fn Summary.add(edit self, setup: Setup, span: Span) {
 
   for id in span.finished {
     @jobs_finished += 1
+    @tasks[id.task - 1].jobs_finished += 1
     task = setup.tasks[id.task - 1]
-    response_time = span.end - release_of(task, id.job)
-    @tasks[id.task - 1].add_finished(response_time, max(span.end - deadline_of(task, id.job), 0))
+    @tasks[id.task - 1].add_response(task, span.end - release_of(task, id.job))
   }
 }
 
-fn TaskSummary.add_finished(edit self, response_time: Int, tardiness: Int) {
-  @jobs_finished += 1
+// Call this at the run's end. It takes each late job to finish as early as it could.
+pub fn Summary.add_unfinished(edit self, setup: Setup, state: [TaskState]) {
+  for index, job in state {
+    task = setup.tasks[index]
+    if job.age >= task.deadline {
+      @tasks[index].add_response(task, job.age + job.owed + job.work_left)
+    }
+  }
+}
+
+fn TaskSummary.add_response(edit self, task: Task, response_time: Int) {
+  tardiness = max(response_time - task.deadline, 0)
   @worst_response_time = max(response_time, @worst_response_time else response_time)
   @worst_tardiness = max(tardiness, @worst_tardiness else tardiness)
 }
@@ -148,5 +160,6 @@ pub fn summarize(setup: Setup) -> Summary {
     proof still_adds_up(before, summary, setup, simulation.spans)
   }
 
+  summary.add_unfinished(setup, simulation.state())
   summary
 }
