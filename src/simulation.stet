@@ -47,6 +47,7 @@ pub type Simulation {
 
 pub fn Simulation.new(setup: Setup) -> Simulation {
   claim result.setup == setup and result.spans.is_empty()
+  claim every i in 0..setup.tasks.size { not result.is_late(i) }
 
   machine = Machine {
     tasks: setup.tasks.map(task => Progress(task)),
@@ -66,6 +67,7 @@ pub Simulation is Iterator {
     claim @setup == old @setup
     claim (result is none) == (schedule.end_of(old @spans) == @setup.ticks)
     claim @spans == if result is some(span) { old @spans + [span] } else { old @spans }
+    claim @follows_late_jobs(old self, result)
 
     @next_by(@machine.ticks)
   }
@@ -80,6 +82,9 @@ pub fn Simulation.now(self) -> Int {
 // Returns all that the rest of the schedule depends on, besides the setup.
 pub fn Simulation.state(self) -> List<TaskState> {
   claim every_run.has_state_at(@setup, schedule.end_of(@spans), result)
+  claim result.size == @setup.tasks.size and every i, job in result {
+    job.work_left > 0 and job.owed >= 0 and @is_late(i) == (job.age >= @setup.tasks[i].deadline)
+  }
 
   state = @machine.tasks.map(task => task.state())
   prove every i in 0..state.size {
@@ -102,6 +107,7 @@ pub fn Simulation.next_by(edit self, tick: Int) -> Span? {
   claim (result is none) == (schedule.end_of(old @spans) >= min(tick, @setup.ticks))
   claim if result is some(span) { span.end <= tick }
   claim @spans == if result is some(span) { old @spans + [span] } else { old @spans }
+  claim @follows_late_jobs(old self, result)
 
   until = min(tick, @machine.ticks)
   if @machine.now >= until { return none }
@@ -212,6 +218,7 @@ fn Machine.step(edit self, until: Int) -> Span {
 
   // A span ends at any unfinished job's deadline, so a job can't finish late unnoticed.
   claim every task in old @tasks { has_no_deadline_before(task, result.end) }
+  claim are_finished(result.finished, @tasks, old @tasks, @tasks.size)
 
   start = @now
   assigned = dispatch.assign(@tasks, @processors)
@@ -264,6 +271,7 @@ fn advance_all(edit tasks: [Progress], time: Int) -> (List<JobId>, List<Miss>) {
   proved require time <= task_set.max_run_ticks
 
   claim every i, task in tasks { is_advanced((old tasks)[i], time, task) }
+  claim are_finished(result.0, tasks, old tasks, tasks.size)
   claim are_misses(result.1, tasks, old tasks, tasks.size, time)
 
   var finished = List<JobId>(), misses = List<Miss>()

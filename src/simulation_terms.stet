@@ -76,6 +76,30 @@ proof fn placed_by_the_rules(setup: Setup, past: [Span], before: [Progress], spa
   }
 }
 
+// ## Late jobs
+
+// Whether the task has an unfinished job whose deadline has come.
+pub spec fn Simulation.is_late(self, index: Int) -> Bool {
+  @machine.tasks.get(index) is some(task) and due(task.task, task.job) <= task.now
+}
+
+// A task becomes late just by a miss, and stays so until a job of its finishes late.
+pub spec fn Simulation.follows_late_jobs(self, before: Simulation, next: Span?) -> Bool {
+  every i in 0..@setup.tasks.size {
+    if next is some(span) {
+      (before.is_late(i) or any miss in span.misses { miss.id.task == i + 1 })
+        == (@is_late(i) or finishes_late(@setup, span, i))
+    } else {
+      @is_late(i) == before.is_late(i)
+    }
+  }
+}
+
+pub spec fn finishes_late(setup: Setup, span: Span, index: Int) -> Bool {
+  task = setup.tasks.get(index) else return false
+  any id in span.finished { id.task == index + 1 and due(task, id.job) < span.end }
+}
+
 // ## What `step` promises
 
 spec fn is_released(task: Progress, tick: Int) -> Bool { (task.job - 1) * task.task.period <= tick }
@@ -200,6 +224,18 @@ spec fn is_advanced(before: Progress, time: Int, after: Progress) -> Bool {
       after.job == before.job
         and after.work_left == before.work_left - work
         and after.last_processor == before.last_processor
+    }
+}
+
+// Whether these are the jobs that the first `count` tasks have finished.
+spec fn are_finished(finished: [JobId], after: [Progress], before: [Progress], count: Int) -> Bool {
+  0 <= count <= after.size
+    and after.size == before.size
+    and (every id in finished {
+      1 <= id.task <= count and before[id.task - 1].job == id.job < after[id.task - 1].job
+    })
+    and every i in 0..count {
+      after[i].job == before[i].job or any id in finished { id.task == i + 1 }
     }
 }
 

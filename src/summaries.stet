@@ -92,12 +92,16 @@ fn summarize_paced(setup: Setup) -> Summary {
   claim if succeeds { result.is_for_whole_run(setup) }
 
   var totals = Summary(setup), paced = PacedRun(setup)
+  spec var earlier = paced.simulation
   while paced.next() is some(span) {
     invariant paced.simulation.setup == setup and totals.adds_up(setup, paced.simulation.spans)
+    invariant totals.keeps_up_with(paced.simulation) and identical(earlier, paced.simulation)
 
     spec before = totals
     totals.add(setup, span)
     proof summary.still_adds_up(before, totals, setup, paced.simulation.spans)
+    proof summary.still_keeps_up(before, totals, earlier, paced.simulation, span)
+    spec earlier = paced.simulation
   }
 
   totals.add_unfinished(setup, paced.simulation.state())

@@ -2,7 +2,7 @@
 import json { Json }
 import ./progress { TaskState, release_of }
 import ./schedule { misses_in }
-import ./simulation { Setup, Simulation, Span }
+import ./simulation { Setup, Simulation, Span, finishes_late }
 import ./task_set { Task }
 
 // The worst times count the jobs that finished, and the oldest one that didn't if it has missed its
@@ -58,6 +58,7 @@ pub spec fn Summary.is_sum_of(self, before: Summary, setup: Setup, span: Span) -
     and @tasks.size == before.tasks.size
     and (every i, task in @tasks {
       task.misses == before.tasks[i].misses + span.misses.count(miss => miss.id.task == i + 1)
+        and task.looks_late() == (before.tasks[i].looks_late() or finishes_late(setup, span, i))
     })
     and @migrations == before.migrations + span.turns.count(turn => turn.moved_from is not none)
     and @processor_ticks() == before.processor_ticks() + setup.processors * (span.end - span.start)
@@ -88,9 +89,29 @@ pub spec fn Summary.shows_who_is_late(self) -> Bool {
 
 pub spec fn TaskSummary.looks_late(self) -> Bool { @worst_tardiness is some(ticks) and ticks > 0 }
 
+// Partway through a run, a task that missed either looks late already or still has a late job.
+pub spec fn Summary.keeps_up_with(self, simulation: Simulation) -> Bool {
+  every i, task in @tasks {
+    (task.misses > 0) == (task.looks_late() or simulation.is_late(i))
+  }
+}
+
+pub proof fn still_keeps_up(
+  before: Summary,
+  after: Summary,
+  earlier: Simulation,
+  later: Simulation,
+  span: Span,
+) {
+  require before.keeps_up_with(earlier) and before.adds_up(later.setup, earlier.spans)
+  require after.is_sum_of(before, later.setup, span) and later.follows_late_jobs(earlier, span)
+
+  claim after.keeps_up_with(later)
+}
+
 // Returns the summary that the run's first span is added to.
 pub fn Summary.new(setup: Setup) -> Summary {
-  claim result.adds_up(setup, [])
+  claim result.adds_up(setup, []) and every task in result.tasks { not task.looks_late() }
 
   tasks = List.filled_by(setup.tasks.size, index => TaskSummary {
     task: index + 1,
@@ -136,6 +157,16 @@ pub fn Summary.add(edit self, setup: Setup, span: Span) {
 
 // Call this at the run's end. It takes each late job to finish as early as it could.
 pub fn Summary.add_unfinished(edit self, setup: Setup, state: [TaskState]) {
+  proved require state.size == @tasks.size == setup.tasks.size
+  proved require every job in state { job.work_left > 0 and job.owed >= 0 }
+
+  claim identical(self, Summary { ..old self, tasks: @tasks }) and @tasks.size == state.size
+  claim every i, task in @tasks {
+    task.misses == (old @tasks)[i].misses
+      and task.looks_late()
+        == ((old @tasks)[i].looks_late() or state[i].age >= setup.tasks[i].deadline)
+  }
+
   for index, job in state {
     task = setup.tasks[index]
     if job.age >= task.deadline {
@@ -155,6 +186,8 @@ pub fn summarize(setup: Setup) -> Summary {
 
   var summary = Summary(setup), simulation = Simulation(setup)
   while simulation.next() is some(span) {
+    invariant summary.keeps_up_with(simulation)
+
     spec before = summary
     summary.add(setup, span)
     proof still_adds_up(before, summary, setup, simulation.spans)
