@@ -859,6 +859,34 @@ test "a study's page has a note in place of its rows until they're computed" {
   })
 }
 
+// ## Query parameters
+
+fn expect_refused(reply: Reply, parameter: Str) {
+  expect reply.status() == 400
+  expect reply.text_at("field") == parameter and reply.text_at("error").contains(parameter)
+}
+
+test "a parameter that a route doesn't take is refused by name, and changes nothing" {
+  with_server(() => {
+    ann = sign_up("ann")
+    _ = add_run(ann, save_set(ann, "Dhall", dhall).int_at("id"))
+    _ = add_study(ann, 1)
+
+    expect_refused(ann.get("/task-sets?task_count=5"), "task_count")
+    expect_refused(ann.get("/runs?task_set=1"), "task_set")
+    expect_refused(ann.get("/runs/1/timeline?form=2"), "form")
+    expect_refused(ann.get("/runs/1/summary?from=2"), "from")
+    expect_refused(ann.get("/studies/1/page?x=1"), "x")
+
+    body = `{"processors":2,"migration_cost":0}`
+    expect_refused(ann.post("/task-sets/1/runs?hyperperiods=50", body), "hyperperiods")
+    expect_refused(ann.delete("/task-sets/1?x=1"), "x")
+    expect ann.get("/runs").int_at("items.size") == 1 and ann.get("/task-sets/1").status() == 200
+
+    expect ann.get("/?x=1").status() == 200 and ann.get("/healthz?x=1").status() == 200
+  })
+}
+
 // ## Quotas
 
 // Saving a set named Filler then leaves its member with 9,999 sets, as many runs and 999 studies.
