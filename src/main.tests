@@ -887,6 +887,82 @@ test "a parameter that a route doesn't take is refused by name, and changes noth
   })
 }
 
+fn saved_ids() -> List<List<Text?>> {
+  test_db.rows("""
+    select 'set', id from task_set union all select 'run', id from run
+    union all select 'study', id from study order by 1, 2
+    """)
+}
+
+// Each name that some route takes, with a value that it accepts, and some that none does.
+const parameters: [(Str, Str)] = [
+  ("filter", "true"),
+  ("sort", "name"),
+  ("limit", "1"),
+  ("after", ""),
+  ("task_set_id", "1"),
+  ("from", "1"),
+  ("until", "2"),
+  ("id", "1"),
+  ("ticks", "1"),
+  ("Limit", "1"),
+  ("x", ""),
+]
+
+// This finds each route by itself. One that reads a parameter would refuse nonsense in it.
+test "no route for sets, runs or studies ignores a parameter, and no other route refuses one" {
+  with_server(() => {
+    ann = sign_up("ann")
+    _ = add_run(ann, save_set(ann, "Dhall", dhall).int_at("id"))
+    _ = add_study(ann, 1)
+
+    var taken = List<Text>()
+    for index, (method, pattern) in served_routes() {
+      path = pattern.replace(":id", "1")
+      if not ["/task-sets", "/runs", "/studies"].any(top => pattern.starts_with(top)) {
+        name = "member_{index}"
+        expect sign_up(name)
+          .call(method, "{path}?x=1", body_for(method, pattern, name))
+          .status() is 200 | 204
+        continue
+      }
+
+      (before, body) = (saved_ids(), body_for(method, pattern, "ann"))
+      for (name, value) in parameters {
+        expect ann.call(method, "{path}?{name}=non(sense", body).status() == 400
+        expect anonymous().call(method, "{path}?{name}={value}", body).status() == 401
+
+        reply = ann.call(method, "{path}?{name}={value}", body)
+        if reply.status() == 200 {
+          taken.push("{method} {pattern}?{name}")
+          expect_refused(ann.call(method, "{path}?{name}={value}&y=1", body), "y")
+        } else {
+          expect_refused(reply, name)
+        }
+      }
+
+      expect saved_ids() == before
+    }
+
+    expect taken.sorted() == [
+      "GET /runs/:id/timeline?from",
+      "GET /runs/:id/timeline?until",
+      "GET /runs?after",
+      "GET /runs?limit",
+      "GET /runs?task_set_id",
+      "GET /studies/page?after",
+      "GET /studies/page?limit",
+      "GET /studies?after",
+      "GET /studies?limit",
+      "GET /studies?task_set_id",
+      "GET /task-sets?after",
+      "GET /task-sets?filter",
+      "GET /task-sets?limit",
+      "GET /task-sets?sort",
+    ]
+  })
+}
+
 // ## Quotas
 
 // Saving a set named Filler then leaves its member with 9,999 sets, as many runs and 999 studies.
