@@ -29,6 +29,7 @@
 - A timeline that's cut down by `from` and `until` has the misses after `from`, up to and including `until`. So neighboring parts never repeat one.
 - A task's worst response time and tardiness count its jobs that finished, and its oldest unfinished one if that has missed its deadline. That job is taken to finish at the run's end, plus its work left and its unpaid migration cost, but isn't in `jobs_finished`.
 - A saved summary keeps its figures. So one from before unfinished jobs counted may show a task that missed with no tardiness.
+- A query parameter that a route doesn't take is refused even if its value is empty, and only the first is named. That comes after the 401 for someone who isn't logged in, and before the 404 for an id that isn't theirs.
 - Utilization is summed exactly, and then rounded up to six places. Searches use that figure.
 - A set's hyperperiod is null if it's over 10^13 ticks. Such a set can still be run for a number of `ticks`. A search sorts it as the longest, and finds it by `hyperperiod = null` but not by `hyperperiod > 1000`.
 - Anyone who can reach the server may join, and one address may join 600 times an hour.

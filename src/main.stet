@@ -15,6 +15,7 @@ import ./database
 import ./home
 import ./layout
 import ./miss_sheet
+import ./queries
 import ./runs
 import ./saved_sets
 import ./search
@@ -64,6 +65,7 @@ fn main() {
         request => members_sql.identify_caller(request, database.accounts),
         layout.error_response,
         add_routes,
+        order: queries.Strict {},
       )
     }
   })

@@ -877,6 +877,9 @@ test "a parameter that a route doesn't take is refused by name, and changes noth
     expect_refused(ann.get("/runs/1/timeline?form=2"), "form")
     expect_refused(ann.get("/runs/1/summary?from=2"), "from")
     expect_refused(ann.get("/studies/1/page?x=1"), "x")
+    for id in [1, 999] {
+      expect_refused(sign_up("bo_{id}").get("/runs/{id}?x=1"), "x")
+    }
 
     body = `{"processors":2,"migration_cost":0}`
     expect_refused(ann.post("/task-sets/1/runs?hyperperiods=50", body), "hyperperiods")
@@ -884,6 +887,27 @@ test "a parameter that a route doesn't take is refused by name, and changes noth
     expect ann.get("/runs").int_at("items.size") == 1 and ann.get("/task-sets/1").status() == 200
 
     expect ann.get("/?x=1").status() == 200 and ann.get("/healthz?x=1").status() == 200
+  })
+}
+
+test "a parameter is known by its decoded name, and a browser is told which one is wrong" {
+  with_server(() => {
+    ann = sign_up("ann")
+    for query in ["", "&", "%6Cimit=1&&sort=name", "filter=name+%3D+'a%26b=c?d'"] {
+      expect ann.get("/task-sets?{query}").status() == 200
+    }
+
+    expect ann.call("HEAD", "/task-sets?limit=1", "").status() == 200
+    expect ann.call("HEAD", "/task-sets?x=1", "").status() == 400
+    for query in ["x", "%78=1", "limit=1&x&y"] { expect_refused(ann.get("/runs?{query}"), "x") }
+    for query in ["=1", "%00=1", "%FF=1", "%=1", "limit;x=1", "x".repeat(3_000)[..]] {
+      expect ann.get("/runs?{query}").status() == 400
+    }
+
+    page = ann.with_header("accept", "text/html").get("/studies/page?%3Cb%3E=1")
+    expect page.status() == 400
+      and page.body.contains("&lt;b&gt;")
+      and not page.body.contains("<b>")
   })
 }
 
