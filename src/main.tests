@@ -474,6 +474,34 @@ test "each miss is one row of the sheet, up to the run's last tick" {
   })
 }
 
+test "a sheet can be cut down to some of its ticks, and its name then says which" {
+  with_server(() => {
+    ann = sign_up("ann")
+    _ = save_set(ann, "Behind", [(1, 2, 1)])
+    _ = add_run(ann, 1, `,"ticks":10`, processors: 1)
+
+    middle = ann.get("/runs/1/misses.csv?from=3&until=6")
+    expect middle.body == "{sheet_header}4,1,4,3,2\r\n5,1,5,4,2\r\n6,1,6,5,2\r\n"
+    expect middle.header("content-disposition").contains(`"run-1-misses-3-6.csv"`)
+
+    last = ann.get("/runs/1/misses.csv?from=9")
+    expect last.body == "{sheet_header}10,1,10,9,2\r\n"
+    expect last.header("content-disposition").contains(`"run-1-misses-9-10.csv"`)
+
+    whole = ann.get("/runs/1/misses.csv")
+    for window in ["from=0&until=10", "from=&until="] {
+      same = ann.get("/runs/1/misses.csv?{window}")
+      expect same.body == whole.body
+      expect same.header("content-disposition") == whole.header("content-disposition")
+    }
+
+    for window in ["from=5&until=5", "until=11", "from=x", "from=10", "from=-1", "until=0"] {
+      refusal = ann.get("/runs/1/misses.csv?{window}")
+      expect refusal.status() == 400 and refusal.body == ann.get("/runs/1/timeline?{window}").body
+    }
+  })
+}
+
 test "a run's timeline, sheet and summary have the same misses and migrations" {
   with_server(() => {
     ann = sign_up("ann")

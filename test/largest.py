@@ -75,6 +75,15 @@ def add_swamped_run():
     return f"/runs/{run['id']}"
 
 
+def add_long_backlog():
+    """Returns the path of a run that misses at each of 2 million ticks."""
+    tasks = [{"period": 1, "execution_time": 2, "deadline": 1}]
+    saved = json.load(expect(201, "POST", "/task-sets", {"name": "Behind", "tasks": tasks}))
+    setup = {"processors": 1, "migration_cost": 0, "ticks": 2_000_000}
+    run = json.load(expect(201, "POST", f"/task-sets/{saved['id']}/runs", setup))
+    return f"/runs/{run['id']}"
+
+
 def join(name):
     headers.pop("cookie", None)
     joined = expect(204, "POST", "/join", {"name": name, "password": f"{name}'s password"})
@@ -129,6 +138,11 @@ try:
     assert len(misses) == len(set(misses)) == summary["misses"] > 0
     assert summary["migrations"] > 0
     assert summary["work_ticks"] + summary["migration_ticks"] + summary["idle_ticks"] == 256 * ticks
+
+    # This run's whole sheet has more lines than Excel holds.
+    backlog = add_long_backlog()
+    for window in ["from=0&until=1000", "from=1999000"]:
+        assert len(expect(200, "GET", f"{backlog}/misses.csv?{window}").read().splitlines()) == 1001
 finally:
     server.kill()
     server.wait()
