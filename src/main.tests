@@ -588,19 +588,33 @@ fn expect_timeline(page: Reply, setup: Setup, from: Int, until: Int) {
   expect page.body.contains("End of the timeline at tick {until}, with {misses} deadline miss")
 }
 
-// Checks the run's sheet, summary and timeline, and then the timeline's two parts around `cut`.
-fn expect_same_as_model(member: TestClient, run: Str, setup: Setup, cut: Int = 0) {
-  lines: List<Text> = model.history_of(setup).misses.map(miss => {
+fn expect_sheet(sheet: Reply, setup: Setup, from: Int, until: Int) {
+  misses = model.history_of(setup).misses.filter(miss => from < miss.tick <= until)
+  lines: List<Text> = misses.map(miss => {
     released_at = miss.tick - setup.tasks[miss.id.task - 1].deadline
     "{miss.tick},{miss.id.task},{miss.id.job},{released_at},{miss.work_left}\r\n"
   })
 
-  expect member.get("{run}/misses.csv").body == "{sheet_header}{lines.join("")}"
+  expect sheet.body == "{sheet_header}{lines.join("")}"
+  range: Text = if until - from == setup.ticks { "" } else { "-{from}-{until}" }
+  expect sheet.header("content-disposition").contains("-misses{range}.csv")
+}
+
+// Checks the run's summary, and then its timeline and sheet, whole and in parts around `cut`.
+fn expect_same_as_model(member: TestClient, run: Str, setup: Setup, cut: Int = 0) {
   expect json.decode<Summary>(member.get("{run}/summary").body) == model.summary_of(setup)
-  expect_timeline(member.get("{run}/timeline"), setup, 0, setup.ticks)
-  if cut == 0 { return }
-  expect_timeline(member.get("{run}/timeline?until={cut}"), setup, 0, cut)
-  expect_timeline(member.get("{run}/timeline?from={cut}"), setup, cut, setup.ticks)
+
+  var parts: List<(Text, Int, Int)> = [("", 0, setup.ticks)]
+  if cut > 0 {
+    parts.push(("?until={cut}", 0, cut))
+    parts.push(("?from={cut}", cut, setup.ticks))
+    parts.push(("?from={cut / 2}&until={cut}", cut / 2, cut))
+  }
+
+  for (query, from, until) in parts {
+    expect_timeline(member.get("{run}/timeline{query}"), setup, from, until)
+    expect_sheet(member.get("{run}/misses.csv{query}"), setup, from, until)
+  }
 }
 
 test "a run's timeline, sheet and summary are the model's" (run: SmallRun, cut: u8) {
@@ -997,6 +1011,8 @@ test "no route for sets, runs or studies ignores a parameter, and no other route
     }
 
     expect taken.sorted() == [
+      "GET /runs/:id/misses.csv?from",
+      "GET /runs/:id/misses.csv?until",
       "GET /runs/:id/timeline?from",
       "GET /runs/:id/timeline?until",
       "GET /runs?after",
