@@ -17,6 +17,7 @@
 11. The bound only changes a row that would have been `undecided`, and only its verdict.
 12. A study's page and its `fewest_processors` always agree with its rows.
 13. In a new summary, a task's worst tardiness is above 0 exactly when it has a miss, and a longer run never lowers either of its worst times.
+14. Part of a sheet has exactly the misses of that part of the timeline.
 
 ## Other rules
 - Every task releases its first job at tick 0. A deadline may be shorter or longer than the period, and shorter than the execution time.
@@ -26,7 +27,7 @@
 - A job that's preempted while it pays for a migration still owes the rest. If it then moves again, it owes another whole cost on top.
 - A job's first start is never a migration, wherever the task's last job ran.
 - A deadline at the very end of a run is judged, and a later one isn't.
-- A timeline that's cut down by `from` and `until` has the misses after `from`, up to and including `until`. So neighboring parts never repeat one.
+- A timeline or a sheet that's cut down by `from` and `until` has the misses after `from`, up to and including `until`. So neighboring parts never repeat one.
 - A task's worst response time and tardiness count its jobs that finished, and its oldest unfinished one if that has missed its deadline. That job is taken to finish at the run's end, plus its work left and its unpaid migration cost, but isn't in `jobs_finished`.
 - A saved summary keeps its figures. So one from before unfinished jobs counted may show a task that missed with no tardiness.
 - A query parameter that a route doesn't take is refused even if its value is empty, and only the first is named. That comes after the 401 for someone who isn't logged in, and before the 404 for an id that isn't theirs.

@@ -1,11 +1,11 @@
-// Sends every deadline miss of a run as a spreadsheet, a row at a time as it's simulated.
+// Sends a run's deadline misses as a spreadsheet, a row at a time as it's simulated.
 import csv
 import server/http { SignedIn }
 import server/sheets
 import server/verbs { Verbs }
 import ./pacing { PacedRun }
 import ./progress { release_of }
-import ./replay
+import ./replay { Window }
 import ./schedule { misses_in }
 import ./simulation { Miss, Setup, Span }
 
@@ -14,17 +14,22 @@ pub fn add_routes(edit router: http.Router<Text>) {
 }
 
 // If this fails partway, the response breaks off, so the client knows that the list isn't whole.
-fn send(member: SignedIn<Text>, edit out: http.Stream, id: Int) {
+fn send(member: SignedIn<Text>, edit out: http.Stream, id: Int, window: Window) {
   replay.with_run(member, id, run => {
-    download = http.bytes(200, sheets.content_type, []).as_attachment("run-{id}-misses.csv")
-    out.send_with(download, to => { _ = send_misses(edit to, run.setup) })
+    (first_tick, until) = window.within(run.setup.ticks)
+    is_whole = first_tick == 0 and until == run.setup.ticks
+    range: Text = if is_whole { "" } else { "-{first_tick}-{until}" }
+    download = http.bytes(200, sheets.content_type, []).as_attachment("run-{id}-misses{range}.csv")
+    out.send_with(download, to => {
+      _ = send_misses(edit to, Setup { ..copy run.setup, ticks: until }, first_tick)
+    })
   })
 }
 
-// Sends the whole sheet. It returns the spans that it simulated, for its claims.
-fn send_misses(edit to: http.BodyWriter, setup: Setup) -> ProofOnly<List<Span>> {
+// Sends the misses after `first_tick`. It returns the spans that it simulated, for its claims.
+fn send_misses(edit to: http.BodyWriter, setup: Setup, first_tick: Size) -> ProofOnly<List<Span>> {
   claim if succeeds {
-    schedule.is_whole_run(setup, result) and has_sent_just(setup, misses_in(result))
+    schedule.is_whole_run(setup, result) and has_sent_just(setup, first_tick, misses_in(result))
   }
 
   // Every cell is a number, so none has to be kept from running as a formula.
@@ -35,24 +40,26 @@ fn send_misses(edit to: http.BodyWriter, setup: Setup) -> ProofOnly<List<Span>> 
   while paced.next() is some(span) {
     invariant is_between_rows(sheet)
     invariant paced.simulation.setup == setup
-      and has_sent_just(setup, misses_in(paced.simulation.spans))
+      and has_sent_just(setup, first_tick, misses_in(paced.simulation.spans))
 
     spec earlier = misses_in(paced.simulation.spans[..paced.simulation.spans.size - 1])
     for at, miss in span.misses {
       invariant is_between_rows(sheet)
-      invariant has_sent_just(setup, earlier + span.misses[..at])
+      invariant has_sent_just(setup, first_tick, earlier + span.misses[..at])
 
-      send_miss(edit to, edit sheet, setup, miss)
+      if miss.tick > first_tick { send_miss(edit to, edit sheet, setup, miss) }
     }
   }
 
   paced.simulation.spans
 }
 
-// No two of a run's misses are the same, so this says that each was sent once.
-spec fn has_sent_just(run: Setup, misses: [Miss]) -> Bool {
-  send_miss.calls.size == misses.size
-    and every each in misses { send_miss(setup: run, miss: each) returned _ }
+// No two of a run's misses are the same, so this says that each after `first_tick` was sent once,
+// and no other.
+spec fn has_sent_just(run: Setup, first_tick: Int, misses: [Miss]) -> Bool {
+  send_miss.calls.size == misses.count(each => each.tick > first_tick) and every each in misses {
+    if each.tick > first_tick { send_miss(setup: run, miss: each) returned _ }
+  }
 }
 
 fn send_miss(edit to: http.BodyWriter, edit sheet: csv.Writer, setup: Setup, miss: Miss) {

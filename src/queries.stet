@@ -13,7 +13,7 @@ fn parameters_of(route: http.Match, pattern: Str) -> List<Text> {
     "/task-sets" => ["filter", "sort", "limit", "after"]
     "/runs" | "/studies" => ["task_set_id", "limit", "after"]
     "/studies/page" => ["limit", "after"]
-    "/runs/:id/timeline" => ["from", "until"]
+    "/runs/:id/timeline" | "/runs/:id/misses.csv" => ["from", "until"]
     else => []
   }
 }

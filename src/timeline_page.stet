@@ -1,5 +1,4 @@
 // Sends a run's timeline as a page, a row at a time as it's simulated.
-import error
 import markup
 import server/http { SignedIn }
 import server/page
@@ -7,28 +6,19 @@ import server/verbs { Verbs }
 import ./layout
 import ./pacing { PacedRun }
 import ./progress { deadline_of }
-import ./replay
+import ./replay { Window }
 import ./runs { Opened }
 import ./schedule { misses_in }
 import ./simulation { JobId, Setup, Span, Turn }
-import ./task_set { RunTicks }
 import ./timeline { Row, Rows }
 
 pub fn add_routes(edit router: http.Router<Text>) {
   router.with(replay.options, group => group.stream("GET /runs/:id/timeline", send))
 }
 
-// A long run has more rows than a browser can hold, so a reader may ask for just some ticks.
-data Window is http.Query { from: Size? = none, until: RunTicks? = none }
-
 fn send(member: SignedIn<Text>, edit out: http.Stream, id: Int, window: Window) {
   replay.with_run(member, id, run => {
-    (first_tick, until) = (window.from else 0, window.until else run.setup.ticks)
-    error.check(
-      first_tick < until <= run.setup.ticks,
-      "from has to be less than until, which can be {run.setup.ticks} at most.",
-    )
-
+    (first_tick, until) = window.within(run.setup.ticks)
     page.send_with(edit out, 200, [], to => {
       to.add_now(top(id, run, first_tick, until))
       _ = send_rows(edit to, Setup { ..copy run.setup, ticks: until }, first_tick)
