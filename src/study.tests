@@ -1,4 +1,5 @@
 // Each task is its period, its execution time and its deadline.
+import tasks as work
 import ./task_set { Task, max_run_ticks }
 
 fn rows_of(
@@ -133,6 +134,7 @@ test "it goes by a period that's shorter than its deadline" {
 test "it doesn't settle a set whose migrations could make it miss" {
   tasks = [(3, 1, 3), (4, 2, 4), (8, 4, 8)]
   expect shown(rows_of(tasks, 2, 2, cost: 3)) == "(2, misses, 16, null, true)"
+  expect shown(rows_of(tasks, 2, 2, cost: 3, max_ticks: 16)) == "(2, misses, 16, null, true)"
   expect shown(rows_of(tasks, 2, 2, cost: 3, max_ticks: 15)) == "(2, undecided, 15, null, true)"
   expect shown(rows_of(tasks, 2, 2, max_ticks: 15)) == "(2, schedulable, 15, null, true)"
 }
@@ -143,4 +145,19 @@ test "a cost doesn't matter on one processor, or on one for each task" {
     == "(1, schedulable, 5, null, true), (2, undecided, 5, null, true), "
       + "(3, schedulable, 5, null, true), (4, schedulable, 5, null, true)"
   expect fewest_processors(rows) == 1
+}
+
+// ## Rows that the bound settles at once
+
+// Simulating any of these rows would take seconds.
+fn within_a_second(times: [(Int, Int, Int)], from: Int, to: Int, cost: Int = 0) -> Text {
+  limits = work.Limits { cpu: :total(1s) }
+  work.isolated(limits: limits, () => shown(rows_of(times, from, to, cost)))
+}
+
+test "a settled row doesn't wait for a limit that comes before its hyperperiod" {
+  primes: List<(Int, Int, Int)> = [97, 101, 103, 107, 109, 113, 127, 131].map(p => (p, 10, p))
+  expect within_a_second(primes, 2, 4)
+    == "(2, schedulable, 137369613, null, true), (3, schedulable, 124881486, null, true), "
+      + "(4, schedulable, 114474650, null, true)"
 }
