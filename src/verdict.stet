@@ -10,7 +10,7 @@ import ./gfb
 import ./pacing { PacedRun }
 import ./progress { TaskState }
 import ./schedule { end_of, misses_in }
-import ./simulation { Setup }
+import ./simulation { Setup, Simulation }
 import ./task_set { Tasks }
 
 pub type Verdict = misses | schedulable | overloaded | undecided
@@ -48,6 +48,10 @@ pub fn judge(setup: Setup) -> Outcome {
   }
 
   claim if succeeds and result.verdict is :undecided { not is_settled_by_bound(setup) }
+
+  // Nobody waits for a simulation that could find neither a miss nor a repeat.
+  spec may_repeat = task_set.hyperperiod(setup.tasks) is some(length) and length <= setup.ticks
+  claim if is_settled_by_bound(setup) and not may_repeat { Simulation.next_by never called }
 
   // A hyperperiod that's none is longer than any run, so none of its multiples is reached.
   hyperperiod = task_set.hyperperiod(setup.tasks) else (task_set.max_run_ticks + 1)
