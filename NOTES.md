@@ -1,7 +1,7 @@
 # Notes
 
 ## Open questions
-**Should the bound settle more rows that have a migration cost?** The Goossens–Funk–Baruah test takes migrations to be free. Tasks (3,1,3), (4,2,4) and (8,4,8) are within it on 2 processors, but with a cost of 3 they miss at tick 16. To call that row `schedulable` at a `max_ticks` of 15 would break rule 8. So where a job might pay for a migration, a row stays `undecided`, even beside `within_bound: true`. Some of those sets never miss. A stricter test that allows for the cost could settle many of them, but it wouldn't be the one that `within_bound` shows.
+None.
 
 ## Rules that must always hold
 1. At every tick, the running jobs are the ready jobs with the earliest deadlines, and a tie goes to the lower task id. No processor idles while a ready job waits.
@@ -39,6 +39,7 @@
 - A run whose size is up to 100,000 has its summary as soon as it's added.
 - A study is always computed in the background, however small, and its rows appear together. A server computes one of a member's studies at a time, and their summaries don't wait for it. If the one that's being computed is deleted, the next may wait some 15 seconds for it to stop.
 - A row that reaches its limit with no miss and no repeat is `schedulable` if it's within the bound and migrations cost nothing. That's so if the cost is 0, there's one processor, or there are no more tasks than processors. Its `ticks` is its limit, and its `repeats_from` is null.
+- Where a job might pay for a migration, such a row stays `undecided`, even beside `within_bound: true`, as the owner has decided. (3,1,3), (4,2,4) and (8,4,8) are within the bound on 2 processors, but with a cost of 3 they miss at tick 16.
 - A finished study keeps its rows. So one from before the bound could settle a row may say `undecided` where a new one says `schedulable`.
 - A study adds no runs. A `max_ticks` of null is the same as leaving it out.
 - A member can have 10,000 task sets, 10,000 runs and 1,000 studies, and past those gets 409. They can have 100 summaries and studies waiting in all, and each server sends them 4 timelines or downloads at once. Past those they get 429. A run or a study that's deleted stops counting at once.

@@ -161,3 +161,9 @@ test "a settled row doesn't wait for a limit that comes before its hyperperiod" 
     == "(2, schedulable, 137369613, null, true), (3, schedulable, 124881486, null, true), "
       + "(4, schedulable, 114474650, null, true)"
 }
+
+test "nor does one with a null hyperperiod, or with a cost that no job can pay" {
+  tasks = [(4, 1, 4), (1_000_000_000, 1, 1_000_000_000), (999_999_999, 1, 999_999_999)]
+  expect within_a_second(tasks, 1, 1, cost: 5) == "(1, schedulable, 99999992, null, true)"
+  expect within_a_second(tasks, 3, 3, cost: 5) == "(3, schedulable, 66666656, null, true)"
+}

@@ -51,10 +51,14 @@ pub fn judge(setup: Setup) -> Outcome {
 
   // Nobody waits for a simulation that could find neither a miss nor a repeat.
   spec may_repeat = task_set.hyperperiod(setup.tasks) is some(length) and length <= setup.ticks
-  claim if is_settled_by_bound(setup) and not may_repeat { Simulation.next_by never called }
+  claim if is_settled_by_bound(setup) and not may_repeat { Simulation.new never called }
 
   // A hyperperiod that's none is longer than any run, so none of its multiples is reached.
   hyperperiod = task_set.hyperperiod(setup.tasks) else (task_set.max_run_ticks + 1)
+  if hyperperiod > setup.ticks and is_settled_by_bound(setup) {
+    return Outcome { verdict: :schedulable, ticks: setup.ticks }
+  }
+
   var run = PacedRun(setup), watch = Watch(setup.tasks, run.simulation.state())
   while run.simulation.now() + hyperperiod <= setup.ticks {
     // Nothing has missed so far, and the mark is a state that every such run passes through.

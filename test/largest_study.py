@@ -84,6 +84,12 @@ try:
     assert rows_of(study) == [rows[0], (250, "schedulable", rows[1][2], None, True)]
     assert json.load(wait_for(study))["fewest_processors"] == 250
     assert expect(200, "GET", f"{study}/page").read().count(b"the bound settled it") == 1
+
+    # Simulating these rows would take most of a minute, but the bound settles each at once.
+    began = time.monotonic()
+    _, study = add_study([(p, p // 10, p) for p in periods], 249, 256, cost=0)
+    assert rows_of(study) == [(row[0], "schedulable", row[2], None, True) for row in rows]
+    assert time.monotonic() - began < 5
 finally:
     server.kill()
     server.wait()
