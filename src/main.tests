@@ -814,11 +814,19 @@ test "a study's page has its rows, highlights its misses and explains each verdi
   })
 }
 
+// In 10,000 ticks this misses on one processor, and is undecided on two. The bound settles more.
+const textbook: [(Int, Int, Int)] = [
+  (97, 30, 97),
+  (101, 40, 101),
+  (103, 35, 103),
+  (107, 50, 107),
+  (109, 20, 109),
+]
+
 test "a study and its page agree on the rows that the bound settled" {
   with_server(() => {
     ann = sign_up("ann")
-    tasks = [(97, 30, 97), (101, 40, 101), (103, 35, 103), (107, 50, 107), (109, 20, 109)]
-    _ = save_set(ann, "Textbook", tasks)
+    _ = save_set(ann, "Textbook", textbook)
     found = finished_study(ann, add_study(ann, 1, 1, 4, `,"max_ticks":10000`).int_at("id"))
     expect found.int_at("fewest_processors") == 3
     expect found.json_at("rows.2")
@@ -872,6 +880,36 @@ test "an older study keeps its rows, and its page and its fewest processors agre
     page = ann.get("/studies/1/page")
     expect table_rows(page) == ["2|undecided|2||yes|The limit came|"]
     expect page.contains("Fewest processors: <strong>none</strong>")
+  })
+}
+
+// Returns the paragraph about the fewest processors, from a new study's page.
+fn fewest_on_page(member: TestClient, set_id: Int, from: Int, to: Int) -> Text {
+  id = add_study(member, set_id, from, to, `,"max_ticks":10000`).int_at("id")
+  _ = finished_study(member, id)
+  page = member.get("/studies/{id}/page").body
+  (page.cut_text("<p>Fewest processors: ").1 else "").cut_text("</p>").0
+}
+
+test "a study's page says when fewer processors may be enough, and why" {
+  with_server(() => {
+    ann = sign_up("ann")
+    _ = save_set(ann, "Light", [(10, 1, 10)])
+    expect fewest_on_page(ann, 1, 5, 8)
+      == "<strong>5</strong>. Fewer may be enough, since counts below 5 weren't tried."
+    expect ann.get("/studies/1").int_at("fewest_processors") == 5
+
+    _ = save_set(ann, "Textbook", textbook)
+    expect fewest_on_page(ann, 2, 1, 4)
+      == "<strong>3</strong>. Fewer may be enough, since a lower count is undecided."
+    expect fewest_on_page(ann, 2, 2, 4)
+      == "<strong>3</strong>. Fewer may be enough, since counts below 2 weren't tried and "
+        + "a lower count is undecided."
+
+    _ = save_set(ann, "Late", late_miss)
+    expect fewest_on_page(ann, 3, 1, 3) == "<strong>3</strong>."
+    expect fewest_on_page(ann, 3, 2, 2)
+      == "<strong>none</strong> of these counts was shown to be schedulable."
   })
 }
 
