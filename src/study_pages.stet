@@ -84,17 +84,33 @@ fn show(member: SignedIn<Text>, edit tx: Tx, id: Int) -> Response {
 
 fn result_table(rows: [StudyRow]) -> Html {
   fewest: Html = if study.fewest_processors(rows) is some(count) {
-    "<strong>{count}</strong>"
+    "<strong>{count}</strong>.{doubt_about(count, rows)}"
   } else {
-    "<strong>none</strong> of these counts was shown to be schedulable"
+    "<strong>none</strong> of these counts was shown to be schedulable."
   }
 
   """
-    <p>Fewest processors: {fewest}.</p>
+    <p>Fewest processors: {fewest}</p>
     <table><thead><tr><th>Processors</th><th>Verdict</th><th>Ticks</th><th>Repeats from</th>
     <th>Within the bound</th><th>Why it stopped</th></tr></thead>
     {rows.map(result_row)}</table>
     """
+}
+
+// Says why fewer processors may be enough, unless each lower count was shown not to be.
+fn doubt_about(fewest: Int, rows: [StudyRow]) -> Html {
+  first = rows[0].processors
+  untried: Html = "counts below {first} weren't tried"
+  undecided: Html = "a lower count is undecided"
+  has_undecided = rows.any(row => row.processors < fewest and row.verdict is :undecided)
+  reason: Html = match (first > 1, has_undecided) {
+    (true, true) => "{untried} and {undecided}"
+    (true, false) => untried
+    (false, true) => undecided
+    (false, false) => return ""
+  }
+
+  " Fewer may be enough, since {reason}."
 }
 
 fn result_row(row: StudyRow) -> Html {
