@@ -1162,6 +1162,22 @@ test "waiting studies and summaries share a limit, and a deleted study stops cou
   })
 }
 
+fn expect_too_many_waiting(reply: Reply) {
+  expect reply.status() == 429 and reply.text_at("code") == "too_many_waiting"
+  expect reply.text_at("error") == "Too many of your studies and summaries are waiting."
+}
+
+test "a run that's refused because of waiting studies is told so" {
+  set_time_limit(120s)
+  test_db.run(main, database.Migrations.steps, inserts: [refuse_findings], () => {
+    ann = sign_up("ann")
+    _ = save_set(ann, "Dhall", dhall)
+    _ = save_set(ann, "Backlog", [(2, 1, 1), (2, 1, 1), (2, 2, 1_000_000_000)])
+    for _ in 0..100 { expect add_study(ann, 1).status() == 201 }
+    expect_too_many_waiting(add_run(ann, 2, `,"ticks":1000000`))
+  })
+}
+
 type Pick = Int where 0 <= it <= 2
 
 type Step =
