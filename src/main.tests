@@ -1178,6 +1178,22 @@ test "a run that's refused because of waiting studies is told so" {
   })
 }
 
+test "whatever mix of studies and summaries is waiting, each refusal names both" {
+  set_time_limit(120s)
+  test_db.run(main, database.Migrations.steps, inserts: [refuse_summaries, refuse_findings], () => {
+    ann = sign_up("ann")
+    _ = save_set(ann, "Dhall", dhall)
+    var study_ids = List.filled_by(100, _ => add_study(ann, 1).int_at("id"))
+    loop {
+      expect_too_many_waiting(add_wide_run(ann, 1))
+      expect_too_many_waiting(add_study(ann, 1))
+
+      id = study_ids.pop() else break
+      expect ann.delete("/studies/{id}").status() == 204 and add_wide_run(ann, 1).status() == 201
+    }
+  })
+}
+
 type Pick = Int where 0 <= it <= 2
 
 type Step =
