@@ -58,7 +58,7 @@ fn add(member: SignedIn<Text>, edit tx: Tx, id: Int, new: NewStudy) -> Created<S
     fail error.conflict("You have too many studies. Delete one first.", code: "too_many_studies")
   }
 
-  waiting.check_room(member.owner(), edit tx, "Too many of your studies and summaries are waiting.")
+  waiting.check_room(member.owner(), edit tx)
   added = row.required(tx.execute_one<Study>("""
     insert into {studies} (task_set_id, migration_cost, min_processors, max_processors, max_ticks)
     values ({id}, {new.migration_cost}, {new.min_processors}, {new.max_processors},

@@ -50,7 +50,7 @@ pub fn begin(member: auth.Owner, edit tx: Tx, run_id: Int, setup: Setup) {
 fn enqueue(member: auth.Owner, edit tx: Tx, run_id: Int) {
   claim if succeeds { jobs_sql.Queue.add_and_get_id returned _ }
 
-  waiting.check_room(member, edit tx, "Too many of your runs are waiting for a summary.")
+  waiting.check_room(member, edit tx)
   job_id = Waiting {}.add_and_get_id(edit tx, member, run_id)
   tx.execute("update {access.runs(member)} set summary_job = {job_id} where id = {run_id}")
 }
