@@ -155,14 +155,19 @@ fn within_a_second(times: [(Int, Int, Int)], from: Int, to: Int, cost: Int = 0) 
   work.isolated(limits: limits, () => shown(rows_of(times, from, to, cost)))
 }
 
-test "a settled row doesn't wait for a limit that comes before its hyperperiod" {
+test "a settled row with a null hyperperiod doesn't wait for its limit" {
   primes: List<(Int, Int, Int)> = [97, 101, 103, 107, 109, 113, 127, 131].map(p => (p, 10, p))
   expect within_a_second(primes, 2, 4)
     == "(2, schedulable, 137369613, null, true), (3, schedulable, 124881486, null, true), "
       + "(4, schedulable, 114474650, null, true)"
 }
 
-test "nor does one with a null hyperperiod, or with a cost that no job can pay" {
+test "nor does one whose hyperperiod is within max_ticks, but past the longest run" {
+  tasks = [(2, 1, 2), (1_000_000_000, 1, 1_000_000_000)]
+  expect within_a_second(tasks, 1, 1) == "(1, schedulable, 66666664, null, true)"
+}
+
+test "nor does one with a cost that no job can pay" {
   tasks = [(4, 1, 4), (1_000_000_000, 1, 1_000_000_000), (999_999_999, 1, 999_999_999)]
   expect within_a_second(tasks, 1, 1, cost: 5) == "(1, schedulable, 99999992, null, true)"
   expect within_a_second(tasks, 3, 3, cost: 5) == "(3, schedulable, 66666656, null, true)"
