@@ -29,7 +29,6 @@ None.
 - A deadline at the very end of a run is judged, and a later one isn't.
 - A timeline or a sheet that's cut down by `from` and `until` has the misses after `from`, up to and including `until`. So neighboring parts never repeat one.
 - A task's worst response time and tardiness count its jobs that finished, and its oldest unfinished one if that has missed its deadline. That job is taken to finish at the run's end, plus its work left and its unpaid migration cost, but isn't in `jobs_finished`.
-- A saved summary keeps its figures. So one from before unfinished jobs counted may show a task that missed with no tardiness.
 - A query parameter that a route doesn't take is refused even if its value is empty, and only the first is named. That comes after the 401 for someone who isn't logged in, and before the 404 for an id that isn't theirs.
 - Utilization is summed exactly, and then rounded up to six places. Searches use that figure.
 - A set's hyperperiod is null if it's over 10^13 ticks. Such a set can still be run for a number of `ticks`. A search sorts it as the longest, and finds it by `hyperperiod = null` but not by `hyperperiod > 1000`.
@@ -39,7 +38,7 @@ None.
 - A run whose size is up to 100,000 has its summary as soon as it's added.
 - A study is always computed in the background, however small, and its rows appear together. A server computes one of a member's studies at a time, and their summaries don't wait for it. If the one that's being computed is deleted, the next may wait some 15 seconds for it to stop.
 - A row that reaches its limit with no miss and no repeat is `schedulable` if it's within the bound and migrations cost nothing. That's so if the cost is 0, there's one processor, or there are no more tasks than processors. Its `ticks` is its limit, and its `repeats_from` is null.
-- Where a job might pay for a migration, such a row stays `undecided`, even beside `within_bound: true`, as the owner has decided. (3,1,3), (4,2,4) and (8,4,8) are within the bound on 2 processors, but with a cost of 3 they miss at tick 16.
+- Where a job might pay for a migration, the bound settles nothing, so a row can stay `undecided`, even beside `within_bound: true`, as the owner has decided. (3,1,3), (4,2,4) and (8,4,8) are within the bound on 2 processors, but with a cost of 3 they miss at tick 16.
 - A finished study keeps its rows. So one from before the bound could settle a row may say `undecided` where a new one says `schedulable`.
 - A study adds no runs. A `max_ticks` of null is the same as leaving it out.
 - A member can have 10,000 task sets, 10,000 runs and 1,000 studies, and past those gets 409. They can have 100 summaries and studies waiting in all, and each server sends them 4 timelines or downloads at once. Past those they get 429. A run or a study that's deleted stops counting at once.
