@@ -1,23 +1,19 @@
 # Notes
 
-## Open questions
-None.
-
 ## Rules that must always hold
 1. At every tick, the running jobs are the ready jobs with the earliest deadlines, and a tie goes to the lower task id. No processor idles while a ready job waits.
 2. No more jobs run than there are processors, and no job runs on two processors in one tick.
 3. A job that resumes on another processor does no work until it has paid the migration cost. No other job pays.
 4. Every deadline miss is reported exactly once, at the tick when the deadline passes with work remaining. A job that's on time is never reported.
-5. A run's timeline, summary and list of misses tell the same story, and one that's cut short never looks complete.
+5. A run's timeline, summary and sheet of misses tell the same story, and one that's cut short never looks complete. Part of a timeline or a sheet has just the misses after `from`, up to and including `until`, so neighboring parts never repeat one.
 6. A run that was accepted gets its summary, and a study its rows, even if the server crashes.
 7. Nobody else can see or change my task sets, runs and studies.
 8. If a study's row says `schedulable`, no run with that set, count and cost ever misses, however long it is.
 9. If a row says `misses`, such a run's first miss is at exactly `ticks`. Otherwise none comes up to and including `ticks`.
 10. A row's memory doesn't grow with how far it looks.
-11. The bound only changes a row that would have been `undecided`, and only its verdict.
+11. The bound settles a row only if it would have been `undecided`, the set is within the bound, and no job can pay for a migration. It then changes just the verdict, to `schedulable`. The owner has decided that any other such row stays `undecided`: (3,1,3), (4,2,4) and (8,4,8) are within the bound on 2 processors, but with a cost of 3 they miss at tick 16.
 12. A study's page and its `fewest_processors` always agree with its rows.
-13. In a new summary, a task's worst tardiness is above 0 exactly when it has a miss, and a longer run never lowers either of its worst times.
-14. Part of a sheet has exactly the misses of that part of the timeline.
+13. In a new summary, a task's worst tardiness is above 0 exactly when it has a miss, and a longer run never lowers either of its worst times. So those count its jobs that finished, and its oldest unfinished one if that has missed its deadline. That job is taken to finish at the run's end, plus its work left and its unpaid migration cost, but isn't in `jobs_finished`.
 
 ## Other rules
 - Every task releases its first job at tick 0. A deadline may be shorter or longer than the period, and shorter than the execution time.
@@ -27,20 +23,15 @@ None.
 - A job that's preempted while it pays for a migration still owes the rest. If it then moves again, it owes another whole cost on top.
 - A job's first start is never a migration, wherever the task's last job ran.
 - A deadline at the very end of a run is judged, and a later one isn't.
-- A timeline or a sheet that's cut down by `from` and `until` has the misses after `from`, up to and including `until`. So neighboring parts never repeat one.
-- A task's worst response time and tardiness count its jobs that finished, and its oldest unfinished one if that has missed its deadline. That job is taken to finish at the run's end, plus its work left and its unpaid migration cost, but isn't in `jobs_finished`.
 - A query parameter that a route doesn't take is refused even if its value is empty, and only the first is named. That comes after the 401 for someone who isn't logged in, and before the 404 for an id that isn't theirs.
 - Utilization is summed exactly, and then rounded up to six places. Searches use that figure.
 - A set's hyperperiod is null if it's over 10^13 ticks. Such a set can still be run for a number of `ticks`. A search sorts it as the longest, and finds it by `hyperperiod = null` but not by `hyperperiod > 1000`.
-- Anyone who can reach the server may join, and one address may join 600 times an hour.
+- One address may join 600 times an hour.
 - Sets, runs and studies are each numbered in one sequence for all members, so a gap in my ids tells me roughly how many others were added, though not whose or what. Adding a study while another's rows are being saved can skip an id too.
 - A saved set, run or study can't be edited.
 - A run whose size is up to 100,000 has its summary as soon as it's added.
 - A study is always computed in the background, however small, and its rows appear together. A server computes one of a member's studies at a time, and their summaries don't wait for it. If the one that's being computed is deleted, the next may wait some 15 seconds for it to stop.
-- A row that reaches its limit with no miss and no repeat is `schedulable` if it's within the bound and migrations cost nothing. That's so if the cost is 0, there's one processor, or there are no more tasks than processors. Its `ticks` is its limit, and its `repeats_from` is null.
-- Where a job might pay for a migration, the bound settles nothing, so a row can stay `undecided`, even beside `within_bound: true`, as the owner has decided. (3,1,3), (4,2,4) and (8,4,8) are within the bound on 2 processors, but with a cost of 3 they miss at tick 16.
-- A finished study keeps its rows. So one from before the bound could settle a row may say `undecided` where a new one says `schedulable`.
-- A study adds no runs. A `max_ticks` of null is the same as leaving it out.
+- A `max_ticks` of null is the same as leaving it out.
 - A member can have 10,000 task sets, 10,000 runs and 1,000 studies, and past those gets 409. They can have 100 summaries and studies waiting in all, and each server sends them 4 timelines or downloads at once. Past those they get 429. A run or a study that's deleted stops counting at once.
 - The reply to a write that has an `idempotency-key` is kept for a day, even if its set is deleted, and counts toward no limit.
 - If the database hangs, a request fails after about 30 seconds, even a timeline or a download.
