@@ -11,6 +11,7 @@ import server/scenarios {
 import server/test_db
 import server/two_worlds
 import ./model { SmallRun }
+import ./samples { Times, dhall, late_miss, migrating, textbook, thirds }
 import ./simulation { Setup }
 import ./summary { Summary }
 import ./task_set { Task }
@@ -29,8 +30,7 @@ fn sign_up(name: Str) -> TestClient {
   as_user(name).with_login(anonymous().post("/join", login_for(name), :form))
 }
 
-// Each task is its period, its execution time and its deadline.
-fn save_set(member: TestClient, name: Str, rows: [(Int, Int, Int)]) -> Reply {
+fn save_set(member: TestClient, name: Str, rows: [Times]) -> Reply {
   items = rows.map(((period, time, deadline)) => {
     json.object()
       .put("period", period)
@@ -41,9 +41,6 @@ fn save_set(member: TestClient, name: Str, rows: [(Int, Int, Int)]) -> Reply {
 
   member.post("/task-sets", "\{\"name\":{json.quote(name)},\"tasks\":[{items.join(",")}]}")
 }
-
-// On two processors, the light tasks go first and the heavy one misses its first deadline.
-const dhall: [(Int, Int, Int)] = [(10, 2, 10), (10, 2, 10), (11, 10, 11)]
 
 // ## Accounts
 
@@ -388,9 +385,6 @@ fn table_rows(page: Reply) -> List<Text> {
     .map(line => cell_text(line))
 }
 
-// On two processors, task 3's first job is preempted on P1 at tick 4, and resumes on P2 at tick 5.
-const migrating: [(Int, Int, Int)] = [(4, 2, 2), (20, 5, 6), (20, 4, 8)]
-
 test "a timeline shows each processor's job, a migration and its cost, and a miss" {
   with_server(() => {
     ann = sign_up("ann")
@@ -548,8 +542,7 @@ test "jobs that miss at the same tick are each shown and counted, with their own
 
 // Saves the set and its run, and returns the run's path.
 fn add_run_of(member: TestClient, setup: Setup, name: Str = "Modeled") -> Text {
-  rows: List<(Int, Int, Int)> =
-    setup.tasks.map(task => (task.period, task.execution_time, task.deadline))
+  rows: List<Times> = setup.tasks.map(task => (task.period, task.execution_time, task.deadline))
   set_id = save_set(member, name, rows).int_at("id")
   length = ",\"ticks\":{setup.ticks}"
   "/runs/{add_run(member, set_id, length, setup.processors, setup.migration_cost).int_at("id")}"
@@ -657,9 +650,6 @@ fn finished_study(member: TestClient, id: Int) -> Reply {
   expect becomes_true(2h, () => member.get("/studies/{id}").status() == 200)
   member.get("/studies/{id}")
 }
-
-// On two processors, this is clean for seven hyperperiods.
-const late_miss: [(Int, Int, Int)] = [(4, 3, 8), (4, 3, 8), (4, 3, 8)]
 
 const late_miss_rows: Text =
   `[{"processors":1,"verdict":"misses","ticks":8,"repeats_from":null,"within_bound":false},`
@@ -814,15 +804,6 @@ test "a study's page has its rows, highlights its misses and explains each verdi
   })
 }
 
-// In 10,000 ticks this misses on one processor, and is undecided on two. The bound settles more.
-const textbook: [(Int, Int, Int)] = [
-  (97, 30, 97),
-  (101, 40, 101),
-  (103, 35, 103),
-  (107, 50, 107),
-  (109, 20, 109),
-]
-
 test "a study and its page agree on the rows that the bound settled" {
   with_server(() => {
     ann = sign_up("ann")
@@ -847,7 +828,7 @@ test "a study and its page agree on the rows that the bound settled" {
 test "a row that repeated says so on its page, though it's within the bound" {
   with_server(() => {
     ann = sign_up("ann")
-    _ = save_set(ann, "Thirds", List.filled(5, (3, 1, 3)))
+    _ = save_set(ann, "Thirds", thirds)
     _ = finished_study(ann, add_study(ann, 1, 1, 2, `,"max_ticks":3`).int_at("id"))
     expect table_rows(ann.get("/studies/1/page"))
       == ["1|misses|3||no|A deadline was missed|", "2|schedulable|3|0|yes|The schedule repeated|"]
@@ -870,7 +851,7 @@ const create_older_study: Sql = """
 test "an older study keeps its rows, and its page and its fewest processors agree with them" {
   test_db.run(main, database.Migrations.steps, inserts: [create_older_study], () => {
     ann = sign_up("ann")
-    _ = save_set(ann, "Thirds", List.filled(5, (3, 1, 3)))
+    _ = save_set(ann, "Thirds", thirds)
     newer = finished_study(ann, add_study(ann, 1, 2, 2, `,"max_ticks":2`).int_at("id"))
     expect newer.int_at("fewest_processors") == 2
 
@@ -916,7 +897,7 @@ test "a study's page says when fewer processors may be enough, and why" {
 test "a study's page says so if no count is schedulable" {
   with_server(() => {
     ann = sign_up("ann")
-    _ = save_set(ann, "Thirds", List.filled(5, (3, 1, 3)))
+    _ = save_set(ann, "Thirds", thirds)
     _ = finished_study(ann, add_study(ann, 1, 1, 2, `,"max_ticks":2`, cost: 7).int_at("id"))
 
     page = ann.get("/studies/1/page")

@@ -1,5 +1,6 @@
 import random
 import ./model { SmallRun }
+import ./samples { dhall, migrating, tasks_of }
 import ./task_set { Task }
 
 fn task(period: Ticks, execution_time: Ticks, deadline: Ticks? = none) -> Task {
@@ -56,7 +57,7 @@ test "stopping at each tick changes nothing" {
 
 test "the state has each task's oldest unfinished job" {
   // Task 3 was preempted on P1 at tick 4, and has paid half of the cost of moving to P2.
-  tasks = [task(4, 2, 2), task(20, 5, 6), task(20, 4, 8)]
+  tasks = tasks_of(migrating)
   var simulation = Simulation(Setup { tasks, processors: 2, migration_cost: 2, ticks: 20 })
   while simulation.next_by(6) is not none {}
   expect simulation.state() == [
@@ -67,7 +68,7 @@ test "the state has each task's oldest unfinished job" {
 }
 
 test "Dhall's effect: two light tasks make a heavy one miss" {
-  tasks = [task(10, 2), task(10, 2), task(11, 10)]
+  tasks = tasks_of(dhall)
   expect misses_of(Setup { tasks, processors: 2, migration_cost: 0, ticks: 11 })
     == [Miss { id: JobId { task: 3, job: 1 }, tick: 11, work_left: 1 }]
 }

@@ -1,9 +1,9 @@
-// Each task is its period, its execution time and its deadline.
 import tasks as work
-import ./task_set { Task, max_run_ticks }
+import ./samples { Times, late_miss, tasks_of, textbook, thirds }
+import ./task_set { max_run_ticks }
 
 fn rows_of(
-  times: [(Int, Int, Int)],
+  times: [Times],
   from: Int,
   to: Int,
   cost: Int = 0,
@@ -18,9 +18,7 @@ fn rows_of(
     max_ticks,
   }
 
-  study.rows(times.map(((period, execution_time, deadline)) => {
-    Task { period, execution_time, deadline }
-  }))
+  study.rows(tasks_of(times))
 }
 
 fn shown(rows: [StudyRow]) -> Text {
@@ -31,8 +29,6 @@ fn shown(rows: [StudyRow]) -> Text {
 
   texts.join(", ")
 }
-
-const late_miss: [(Int, Int, Int)] = [(4, 3, 8), (4, 3, 8), (4, 3, 8)]
 
 test "a set can be clean for a hyperperiod and miss later" {
   rows = rows_of(late_miss, 1, 3)
@@ -75,7 +71,6 @@ test "one more processor can cause a miss" {
 }
 
 test "a row that misses or repeats says so, wherever it stands to the bound" {
-  thirds = List.filled(5, (3, 1, 3))
   expect shown(rows_of(thirds, 1, 2)) == "(1, misses, 3, null, false), (2, schedulable, 3, 0, true)"
   expect shown(rows_of(thirds + [(1_000_000_000, 1, 1_000_000_000)], 2, 2, max_ticks: 100))
     == "(2, undecided, 100, null, false)"
@@ -95,8 +90,7 @@ test "a hyperperiod that's nearly as long as the longest run can still repeat" {
 // ## Rows that the limit cuts short
 
 test "the bound settles a textbook set on the counts that it's within" {
-  tasks = [(97, 30, 97), (101, 40, 101), (103, 35, 103), (107, 50, 107), (109, 20, 109)]
-  rows = rows_of(tasks, 1, 4, max_ticks: 10_000)
+  rows = rows_of(textbook, 1, 4, max_ticks: 10_000)
   expect shown(rows)
     == "(1, misses, 103, null, false), (2, undecided, 10000, null, false), "
       + "(3, schedulable, 10000, null, true), (4, schedulable, 10000, null, true)"
@@ -104,7 +98,6 @@ test "the bound settles a textbook set on the counts that it's within" {
 }
 
 test "it settles a set that's exactly on it, unless the schedule has repeated" {
-  thirds = List.filled(5, (3, 1, 3))
   expect shown(rows_of(thirds, 1, 2, max_ticks: 2))
     == "(1, overloaded, 2, null, false), (2, schedulable, 2, null, true)"
   expect shown(rows_of(thirds, 1, 2, max_ticks: 3))
@@ -112,7 +105,7 @@ test "it settles a set that's exactly on it, unless the schedule has repeated" {
 }
 
 test "it doesn't settle one that's barely over it" {
-  tasks = List.filled(5, (3, 1, 3)) + [(1_000_000_000, 1, 1_000_000_000)]
+  tasks = thirds + [(1_000_000_000, 1, 1_000_000_000)]
   rows = rows_of(tasks, 2, 3, max_ticks: 100)
   expect shown(rows) == "(2, undecided, 100, null, false), (3, schedulable, 100, null, true)"
   expect fewest_processors(rows) == 3
@@ -150,13 +143,13 @@ test "a cost doesn't matter on one processor, or on one for each task" {
 // ## Rows that the bound settles at once
 
 // Simulating any of these rows would take seconds.
-fn within_a_second(times: [(Int, Int, Int)], from: Int, to: Int, cost: Int = 0) -> Text {
+fn within_a_second(times: [Times], from: Int, to: Int, cost: Int = 0) -> Text {
   limits = work.Limits { cpu: :total(1s) }
   work.isolated(limits: limits, () => shown(rows_of(times, from, to, cost)))
 }
 
 test "a settled row with a null hyperperiod doesn't wait for its limit" {
-  primes: List<(Int, Int, Int)> = [97, 101, 103, 107, 109, 113, 127, 131].map(p => (p, 10, p))
+  primes: List<Times> = [97, 101, 103, 107, 109, 113, 127, 131].map(p => (p, 10, p))
   expect within_a_second(primes, 2, 4)
     == "(2, schedulable, 137369613, null, true), (3, schedulable, 124881486, null, true), "
       + "(4, schedulable, 114474650, null, true)"

@@ -1,5 +1,5 @@
 import ./model { SmallRun }
-import ./task_set { Task }
+import ./samples { Times, migrating, tasks_of }
 
 test "a summary has the model's totals" (run: SmallRun) {
   expect summarize(run.setup()) == model.summary_of(run.setup())
@@ -39,18 +39,15 @@ test "so it is in sets whose jobs often migrate" {
   for setup in model.busy_runs().first_items(60) { expect_sound_worst_times(setup) }
 }
 
-// Each task is its period, its execution time and its deadline. Returns each one's misses, jobs
-// finished, worst response time and worst tardiness.
+// Returns each task's misses, jobs finished, worst response time and worst tardiness.
 fn figures_of(
-  times: [(Int, Int, Int)],
+  times: [Times],
   ticks: Int,
   processors: Int = 1,
   cost: Int = 0,
 ) -> List<(Int, Int, Int?, Int?)> {
-  tasks =
-    times.map(((period, execution_time, deadline)) => { Task { period, execution_time, deadline } })
-
-  summarize(Setup { tasks, processors, migration_cost: cost, ticks }).tasks.map(task => {
+  setup = Setup { tasks: tasks_of(times), processors, migration_cost: cost, ticks }
+  summarize(setup).tasks.map(task => {
     (task.misses, task.jobs_finished, task.worst_response_time, task.worst_tardiness)
   })
 }
@@ -67,8 +64,7 @@ test "only the oldest of a backlog counts" {
 }
 
 test "a late job has its migration to pay for before it can finish" {
-  tasks = [(4, 2, 2), (20, 5, 6), (20, 4, 8)]
-  expect figures_of(tasks, 7, processors: 2, cost: 4)[2] == (0, 0, none, none)
-  expect figures_of(tasks, 8, processors: 2, cost: 4)[2] == (1, 0, 11, 3)
-  expect figures_of(tasks, 20, processors: 2, cost: 4)[2] == (1, 1, 11, 3)
+  expect figures_of(migrating, 7, processors: 2, cost: 4)[2] == (0, 0, none, none)
+  expect figures_of(migrating, 8, processors: 2, cost: 4)[2] == (1, 0, 11, 3)
+  expect figures_of(migrating, 20, processors: 2, cost: 4)[2] == (1, 1, 11, 3)
 }

@@ -1,3 +1,5 @@
+import ./samples { Times, tasks_of }
+
 fn task(period: Ticks, execution_time: Ticks = 1) -> Task {
   Task { period, execution_time, deadline: period }
 }
@@ -65,6 +67,6 @@ test "the bound is as it's worked by hand" (rows: ShortTasks, m: Short) {
   one = 232_792_560  // Every Period divides this.
   densities = rows.map(((period, time, deadline)) => time * one / min(period, deadline))
   largest = densities.max() else panic("a set has a task")
-  tasks = rows.map(((period, time, deadline)) => Task { period, execution_time: time, deadline })
+  tasks = tasks_of(rows.map(row => Times(row)))
   expect is_within_bound(tasks, m) == (densities.sum() <= m * one - (m - 1) * largest)
 }
