@@ -617,7 +617,7 @@ test "a run's timeline, sheet and summary are the model's" (run: SmallRun, cut: 
   })
 }
 
-test "so are those of sets whose jobs often migrate" {
+test "the timeline, sheet and summary are the model's where jobs often migrate" {
   with_server(() => {
     ann = sign_up("ann")
     setups = copy model.busy_runs().first_items(25)
@@ -1230,7 +1230,7 @@ fn add_wide_run(member: TestClient, set_id: Int) -> Reply {
   add_run(member, set_id, `,"ticks":1400`, processors: 256)
 }
 
-test "so they do if a run is added while its set or another run is deleted" {
+test "the queue has just the waiting runs if one is added while its set or another is deleted" {
   test_db.run(main, database.Migrations.steps, inserts: [refuse_summaries, refuse_findings], () => {
     ann = sign_up("ann")
     _ = add_wide_run(ann, save_set(ann, "Dhall", dhall).int_at("id"))
@@ -1248,7 +1248,7 @@ test "so they do if a run is added while its set or another run is deleted" {
   })
 }
 
-test "so they do if a study is added while its set or another study is deleted" {
+test "the queue has just the waiting studies if one is added while its set or another is deleted" {
   test_db.run(main, database.Migrations.steps, inserts: [refuse_findings], () => {
     ann = sign_up("ann")
     _ = add_study(ann, save_set(ann, "Dhall", dhall).int_at("id"))

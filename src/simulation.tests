@@ -30,7 +30,7 @@ test "every tick and every miss is as in the model" (run: SmallRun) {
   expect_same_as_model(run.setup())
 }
 
-test "so are those of sets whose jobs often migrate" {
+test "every tick and every miss is as in the model where jobs often migrate" {
   var migrations = 0
   for setup in model.busy_runs() {
     expect_same_as_model(setup)

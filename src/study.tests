@@ -97,21 +97,21 @@ test "the bound settles a textbook set on the counts that it's within" {
   expect fewest_processors(rows) == 3
 }
 
-test "it settles a set that's exactly on it, unless the schedule has repeated" {
+test "the bound settles a set that's exactly on it, unless the schedule has repeated" {
   expect shown(rows_of(thirds, 1, 2, max_ticks: 2))
     == "(1, overloaded, 2, null, false), (2, schedulable, 2, null, true)"
   expect shown(rows_of(thirds, 1, 2, max_ticks: 3))
     == "(1, misses, 3, null, false), (2, schedulable, 3, 0, true)"
 }
 
-test "it doesn't settle one that's barely over it" {
+test "the bound doesn't settle a set that's barely over it" {
   tasks = thirds + [(1_000_000_000, 1, 1_000_000_000)]
   rows = rows_of(tasks, 2, 3, max_ticks: 100)
   expect shown(rows) == "(2, undecided, 100, null, false), (3, schedulable, 100, null, true)"
   expect fewest_processors(rows) == 3
 }
 
-test "it goes by a deadline that's shorter than its period" {
+test "the bound goes by a deadline that's shorter than its period" {
   tasks = List.filled(4, (100, 10, 20))
   (short, whole) = (rows_of(tasks, 2, 3, max_ticks: 50), rows_of(tasks, 2, 3, max_ticks: 100))
   expect shown(short) == "(2, undecided, 50, null, false), (3, schedulable, 50, null, true)"
@@ -119,12 +119,12 @@ test "it goes by a deadline that's shorter than its period" {
   expect fewest_processors(short) == 3 and fewest_processors(whole) == 2
 }
 
-test "it goes by a period that's shorter than its deadline" {
+test "the bound goes by a period that's shorter than its deadline" {
   expect shown(rows_of(List.filled(3, (4, 2, 8)), 2, 2, max_ticks: 3))
     == "(2, schedulable, 3, null, true)"
 }
 
-test "it doesn't settle a set whose migrations could make it miss" {
+test "the bound doesn't settle a set whose migrations could make it miss" {
   tasks = [(3, 1, 3), (4, 2, 4), (8, 4, 8)]
   expect shown(rows_of(tasks, 2, 2, cost: 3)) == "(2, misses, 16, null, true)"
   expect shown(rows_of(tasks, 2, 2, cost: 3, max_ticks: 16)) == "(2, misses, 16, null, true)"
@@ -132,7 +132,7 @@ test "it doesn't settle a set whose migrations could make it miss" {
   expect shown(rows_of(tasks, 2, 2, max_ticks: 15)) == "(2, schedulable, 15, null, true)"
 }
 
-test "a cost doesn't matter on one processor, or on one for each task" {
+test "a cost doesn't matter to the bound on one processor, or on one for each task" {
   rows = rows_of([(7, 1, 7), (11, 3, 11), (13, 4, 13)], 1, 4, cost: 1_000_000_000, max_ticks: 5)
   expect shown(rows)
     == "(1, schedulable, 5, null, true), (2, undecided, 5, null, true), "
@@ -155,12 +155,12 @@ test "a settled row with a null hyperperiod doesn't wait for its limit" {
       + "(4, schedulable, 114474650, null, true)"
 }
 
-test "nor does one whose hyperperiod is within max_ticks, but past the longest run" {
+test "a settled row whose hyperperiod is only past the longest run doesn't wait for its limit" {
   tasks = [(2, 1, 2), (1_000_000_000, 1, 1_000_000_000)]
   expect within_a_second(tasks, 1, 1) == "(1, schedulable, 66666664, null, true)"
 }
 
-test "nor does one with a cost that no job can pay" {
+test "a settled row with a cost that no job can pay doesn't wait for its limit" {
   tasks = [(4, 1, 4), (1_000_000_000, 1, 1_000_000_000), (999_999_999, 1, 999_999_999)]
   expect within_a_second(tasks, 1, 1, cost: 5) == "(1, schedulable, 99999992, null, true)"
   expect within_a_second(tasks, 3, 3, cost: 5) == "(3, schedulable, 66666656, null, true)"

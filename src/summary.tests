@@ -5,7 +5,7 @@ test "a summary has the model's totals" (run: SmallRun) {
   expect summarize(run.setup()) == model.summary_of(run.setup())
 }
 
-test "so has that of a set whose jobs often migrate" {
+test "a summary has the model's totals where jobs often migrate" {
   for setup in model.busy_runs() { expect summarize(setup) == model.summary_of(setup) }
 }
 
@@ -35,7 +35,7 @@ test "a task looks late exactly if it missed, and a longer run never lowers its 
   expect_sound_worst_times(run.setup())
 }
 
-test "so it is in sets whose jobs often migrate" {
+test "where jobs often migrate, a task looks late exactly if it missed, and no worst time falls" {
   for setup in model.busy_runs().first_items(60) { expect_sound_worst_times(setup) }
 }
 
@@ -58,7 +58,7 @@ test "an unfinished job counts toward the worst times once it has missed its dea
   expect figures_of(tasks, 19)[1] == (0, 1, 6, 0)
 }
 
-test "only the oldest of a backlog counts" {
+test "only the oldest job of a backlog counts toward the worst times" {
   expect figures_of([(1, 2, 1)], 10) == [(10, 5, 7, 6)]
   expect figures_of([(1, 2, 1)], 11) == [(11, 5, 7, 6)]
 }

@@ -17,7 +17,7 @@ test "the rows are the model's, from any tick on" (run: SmallRun, skip: u8) {
   expect rows_of(setup, first_tick) == model.rows_of(setup, first_tick)
 }
 
-test "so are those of sets whose jobs often migrate" {
+test "a timeline's rows are the model's where jobs often migrate" {
   for i, setup in model.busy_runs() {
     expect rows_of(setup, i % 40) == model.rows_of(setup, i % 40)
   }

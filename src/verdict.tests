@@ -26,7 +26,7 @@ fn tight_setups(count: Size) -> List<Setup> {
   })
 }
 
-test "so is that of a set that takes a while to settle, wherever the limit falls" {
+test "the verdict on a set that takes a while to settle is the model's, wherever the limit falls" {
   var late_starts = 0, long_cycles = 0
   for setup in tight_setups(400) {
     expected = model.outcome_of(setup)
