@@ -1,5 +1,5 @@
 // These tests run the real server beside an empty database, on a simulated network and clock.
-import json
+import json { Json }
 import keys { FakeKeys }
 import sql
 import tasks
@@ -30,16 +30,65 @@ fn sign_up(name: Str) -> TestClient {
   as_user(name).with_login(anonymous().post("/join", login_for(name), :form))
 }
 
-fn save_set(member: TestClient, name: Str, rows: [Times]) -> Reply {
-  items = rows.map(((period, time, deadline)) => {
-    json.object()
-      .put("period", period)
-      .put("execution_time", time)
-      .put("deadline", deadline)
-      .finish()
+// These have no limits, so that a test can send a number that's out of range.
+data SentTask { period: Int, execution_time: Int, deadline: Int }
+data SentSet is Json { name: Text, tasks: List<SentTask> }
+data SentRun is Json { processors: Int, migration_cost: Int, hyperperiods: Int?, ticks: Int? }
+
+data SentStudy is Json {
+  migration_cost: Int,
+  min_processors: Int,
+  max_processors: Int,
+  max_ticks: Int?,
+}
+
+fn save_set(member: TestClient, name: Str, times: [Times]) -> Reply {
+  sent = times.map(((period, execution_time, deadline)) => {
+    SentTask { period, execution_time, deadline }
   })
 
-  member.post("/task-sets", "\{\"name\":{json.quote(name)},\"tasks\":[{items.join(",")}]}")
+  member.post("/task-sets", json.encode(SentSet { name, tasks: sent }))
+}
+
+fn add_run(
+  member: TestClient,
+  set_id: Int,
+  processors: Int = 2,
+  cost: Int = 0,
+  hyperperiods: Int? = none,
+  ticks: Int? = none,
+) -> Reply {
+  sent = SentRun { processors, migration_cost: cost, hyperperiods, ticks }
+  member.post("/task-sets/{set_id}/runs", json.encode(sent))
+}
+
+// With the set `dhall`, this is just too large to be summarized at once.
+fn add_long_run(member: TestClient, set_id: Int) -> Reply {
+  add_run(member, set_id, hyperperiods: 626)
+}
+
+// With the set `dhall`, this has few jobs, but is too large to be summarized at once.
+fn add_wide_run(member: TestClient, set_id: Int) -> Reply {
+  add_run(member, set_id, processors: 256, ticks: 1_400)
+}
+
+// If this meets the saving of another study's rows, its transaction may be tried again, which skips
+// an id.
+fn add_study(
+  member: TestClient,
+  set_id: Int,
+  from: Int = 1,
+  to: Int = 3,
+  cost: Int = 0,
+  max_ticks: Int? = none,
+) -> Reply {
+  sent = SentStudy { migration_cost: cost, min_processors: from, max_processors: to, max_ticks }
+  member.post("/task-sets/{set_id}/studies", json.encode(sent))
+}
+
+fn finished_study(member: TestClient, id: Int) -> Reply {
+  expect becomes_true(2h, () => member.get("/studies/{id}").status() == 200)
+  member.get("/studies/{id}")
 }
 
 // ## Accounts
@@ -166,25 +215,13 @@ test "a search that makes no sense is refused" {
 
 // ## Runs
 
-// `more` has any other fields, each after a comma.
-fn add_run(
-  member: TestClient,
-  set_id: Int,
-  more: Str = "",
-  processors: Int = 2,
-  cost: Int = 0,
-) -> Reply {
-  body = "\{\"processors\":{processors},\"migration_cost\":{cost}{more}}"
-  member.post("/task-sets/{set_id}/runs", body)
-}
-
 test "a run lasts one hyperperiod, or as many as are asked for, or some ticks" {
   with_server(() => {
     ann = sign_up("ann")
     _ = save_set(ann, "Dhall", dhall)
     expect add_run(ann, 1).int_at("ticks") == 110
-    expect add_run(ann, 1, `,"hyperperiods":3`).int_at("ticks") == 330
-    expect add_run(ann, 1, `,"ticks":7`, processors: 4, cost: 3).status() == 201
+    expect add_run(ann, 1, hyperperiods: 3).int_at("ticks") == 330
+    expect add_run(ann, 1, processors: 4, cost: 3, ticks: 7).status() == 201
 
     run = ann.get("/runs/3")
     expect run.int_at("ticks") == 7 and run.int_at("task_set_id") == 1
@@ -199,15 +236,15 @@ test "a run is refused if a number is out of range, or it's too long or too larg
     expect add_run(ann, 1, processors: 0).status() == 400
     expect add_run(ann, 1, processors: 257).status() == 400
     expect add_run(ann, 1, cost: -1).status() == 400
-    for length in [`,"hyperperiods":0`, `,"ticks":0`, `,"hyperperiods":1,"ticks":1`] {
-      expect add_run(ann, 1, length).status() == 400
-    }
+    expect add_run(ann, 1, hyperperiods: 0).status() == 400
+    expect add_run(ann, 1, ticks: 0).status() == 400
+    expect add_run(ann, 1, hyperperiods: 1, ticks: 1).status() == 400
 
-    expect add_run(ann, 1, `,"hyperperiods":9223372036854775807`).text_at("code") == "too_long"
-    expect add_run(ann, 1, `,"hyperperiods":625001`).text_at("code") == "too_large"
+    expect add_run(ann, 1, hyperperiods: Int.max_value()).text_at("code") == "too_long"
+    expect add_run(ann, 1, hyperperiods: 625_001).text_at("code") == "too_large"
 
     _ = save_set(ann, "Dense", List.filled(1_000, (1, 1, 1)))
-    expect add_run(ann, 2, `,"ticks":10000000000000`).text_at("code") == "too_large"
+    expect add_run(ann, 2, ticks: 10_000_000_000_000).text_at("code") == "too_large"
     expect add_run(ann, 3).status() == 404
     expect ann.get("/runs").int_at("items.size") == 0
   })
@@ -219,7 +256,7 @@ test "a set whose hyperperiod is too long can still be run for some ticks" {
     saved = save_set(ann, "Primes", [(999_999_937, 1, 5), (999_999_929, 1, 5)])
     expect saved.json_at("hyperperiod") == "null"
     expect add_run(ann, 1).text_at("code") == "too_long"
-    expect add_run(ann, 1, `,"ticks":1000000000000`).status() == 201
+    expect add_run(ann, 1, ticks: 1_000_000_000_000).status() == 201
   })
 }
 
@@ -253,10 +290,8 @@ test "a run that's added while its set is deleted doesn't outlast it" {
 
 // ## Summaries
 
-// This is just too large to be summarized at once. Each hyperperiod has 32 jobs. The heavy task
-// misses its first deadline, and its last, where it loses a tie.
-const long: Str = `,"hyperperiods":626`
-
+// Each of its hyperperiods has 32 jobs. The heavy task misses its first deadline, and its last,
+// where it loses a tie.
 fn expect_long_summary(member: TestClient, run_id: Int) {
   expect becomes_true(10m, () => member.get("/runs/{run_id}/summary").status() == 200)
   totals = member.get("/runs/{run_id}/summary")
@@ -267,7 +302,7 @@ test "a small run has its summary at once" {
   with_server(() => {
     ann = sign_up("ann")
     _ = save_set(ann, "Dhall", dhall)
-    _ = add_run(ann, 1, `,"ticks":12`)
+    _ = add_run(ann, 1, ticks: 12)
 
     totals = ann.get("/runs/1/summary")
     expect totals.int_at("misses") == 1 and totals.int_at("first_miss_tick") == 11
@@ -281,7 +316,7 @@ test "a task whose late jobs never finish looks late, in a small run and in a la
     ann = sign_up("ann")
     _ = save_set(ann, "Endless", [(2, 1_000_000, 2)])
     ticks = each(2, 1_000)
-    _ = add_run(ann, 1, ",\"ticks\":{ticks}", processors: 256)
+    _ = add_run(ann, 1, processors: 256, ticks: ticks)
     expect becomes_true(1m, () => ann.get("/runs/1/summary").status() == 200)
 
     totals = ann.get("/runs/1/summary")
@@ -295,7 +330,7 @@ test "a run whose size is just 100,000 is summarized before it's accepted" {
   with_server(() => {
     ann = sign_up("ann")
     _ = save_set(ann, "Dhall", dhall)
-    expect add_run(ann, 1, `,"hyperperiods":625`).status() == 201
+    expect add_run(ann, 1, hyperperiods: 625).status() == 201
     kill()
     expect test_db.rows("select id from run where summary is not null").size == 1
   })
@@ -305,7 +340,7 @@ test "a large run gets its summary in the background, even after a crash" {
   with_server(() => {
     ann = sign_up("ann")
     _ = save_set(ann, "Dhall", dhall)
-    expect add_run(ann, 1, long).status() == 201
+    expect add_long_run(ann, 1).status() == 201
     kill()
     expect test_db.rows("select id from run where summary is null").size == 1
     start([])
@@ -323,7 +358,7 @@ test "whatever fails, a run that was accepted gets the whole of its summary" {
     ann = sign_up("ann")
     _ = save_set(ann, "Late", List.filled(3, (4, 3, 2)))
     reply = simulate(() => {
-      added = add_run(ann, 1, `,"ticks":520`, processors: 256)
+      added = add_run(ann, 1, processors: 256, ticks: 520)
       wait(1s)  // The summary is computed and saved in this time.
       added
     })
@@ -345,8 +380,8 @@ test "a retry adds one run and one summary, even if a reply is lost" {
     ann = sign_up("ann")
     _ = save_set(ann, "Dhall", dhall)
     retrying = ann.with_header("idempotency-key", "k")
-    _ = simulate(only: [:lost_reply], () => add_run(retrying, 1, long))
-    run_id = add_run(retrying, 1, long).int_at("id")
+    _ = simulate(only: [:lost_reply], () => add_long_run(retrying, 1))
+    run_id = add_long_run(retrying, 1).int_at("id")
     expect ann.get("/runs").int_at("items.size") == 1
     expect_long_summary(ann, run_id)
   })
@@ -357,9 +392,9 @@ test "members' large runs are summarized side by side, and a deleted one is pass
     members = [sign_up("ann"), sign_up("bo")]
     for member in members { _ = save_set(member, "Dhall", dhall) }
     run_ids = tasks.map_index(2, i => {
-      deleted = add_run(members[i], i + 1, long).int_at("id")
+      deleted = add_long_run(members[i], i + 1).int_at("id")
       expect members[i].delete("/runs/{deleted}").status() == 204
-      add_run(members[i], i + 1, long).int_at("id")
+      add_long_run(members[i], i + 1).int_at("id")
     })
 
     for i, member in members { expect_long_summary(member, run_ids[i]) }
@@ -389,7 +424,7 @@ test "a timeline shows each processor's job, a migration and its cost, and a mis
   with_server(() => {
     ann = sign_up("ann")
     _ = save_set(ann, "<b>Moving</b>", migrating)
-    _ = add_run(ann, 1, `,"ticks":12`, cost: 2)
+    _ = add_run(ann, 1, cost: 2, ticks: 12)
 
     page = ann.get("/runs/1/timeline")
     expect page.header("content-type").starts_with("text/html")
@@ -418,7 +453,7 @@ test "a timeline's head says which run it is, and what each column holds" {
     ann = sign_up("ann")
     _ = save_set(ann, "Dhall", dhall)
     _ = save_set(ann, "Moving", migrating)
-    _ = add_run(ann, 2, `,"ticks":12`, processors: 3, cost: 7)
+    _ = add_run(ann, 2, processors: 3, cost: 7, ticks: 12)
 
     page = ann.get("/runs/1/timeline?from=4&until=9").body.replace("\n", "")
     expect page.contains("<h1>Run 1 of Moving</h1>")
@@ -472,7 +507,7 @@ test "a sheet can be cut down to some of its ticks, and its name then says which
   with_server(() => {
     ann = sign_up("ann")
     _ = save_set(ann, "Behind", [(1, 2, 1)])
-    _ = add_run(ann, 1, `,"ticks":10`, processors: 1)
+    _ = add_run(ann, 1, processors: 1, ticks: 10)
 
     middle = ann.get("/runs/1/misses.csv?from=3&until=6")
     expect middle.body == "{sheet_header}4,1,4,3,2\r\n5,1,5,4,2\r\n6,1,6,5,2\r\n"
@@ -500,7 +535,7 @@ test "a run's timeline, sheet and summary have the same misses and migrations" {
   with_server(() => {
     ann = sign_up("ann")
     _ = save_set(ann, "Moving", migrating)
-    _ = add_run(ann, 1, `,"hyperperiods":1200`, cost: 2)
+    _ = add_run(ann, 1, cost: 2, hyperperiods: 1_200)
     expect becomes_true(1m, () => ann.get("/runs/1/summary").status() == 200)
     replies = tasks.map_index(3, i => ann.get("/runs/1/{["timeline", "misses.csv", "summary"][i]}"))
     (page, sheet, totals) = (replies[0], replies[1], replies[2])
@@ -521,7 +556,7 @@ test "jobs that miss at the same tick are each shown and counted, with their own
   with_server(() => {
     ann = sign_up("ann")
     _ = save_set(ann, "Swamped", List.filled(3, (4, 4, 4)))
-    _ = add_run(ann, 1, `,"ticks":9`, processors: 1)
+    _ = add_run(ann, 1, processors: 1, ticks: 9)
 
     page = ann.get("/runs/1/timeline")
     expect table_rows(page) == [
@@ -544,8 +579,8 @@ test "jobs that miss at the same tick are each shown and counted, with their own
 fn add_run_of(member: TestClient, setup: Setup, name: Str = "Modeled") -> Text {
   rows: List<Times> = setup.tasks.map(task => (task.period, task.execution_time, task.deadline))
   set_id = save_set(member, name, rows).int_at("id")
-  length = ",\"ticks\":{setup.ticks}"
-  "/runs/{add_run(member, set_id, length, setup.processors, setup.migration_cost).int_at("id")}"
+  added = add_run(member, set_id, setup.processors, setup.migration_cost, ticks: setup.ticks)
+  "/runs/{added.int_at("id")}"
 }
 
 // Returns what `table_rows` should make of a row.
@@ -632,25 +667,6 @@ test "the timeline, sheet and summary are the model's where jobs often migrate" 
 
 // ## Studies
 
-// `more` has any other fields, each after a comma. If this meets the saving of another study's
-// rows, its transaction may be tried again, which skips an id.
-fn add_study(
-  member: TestClient,
-  set_id: Int,
-  from: Int = 1,
-  to: Int = 3,
-  more: Str = "",
-  cost: Int = 0,
-) -> Reply {
-  body = "\{\"migration_cost\":{cost},\"min_processors\":{from},\"max_processors\":{to}{more}}"
-  member.post("/task-sets/{set_id}/studies", body)
-}
-
-fn finished_study(member: TestClient, id: Int) -> Reply {
-  expect becomes_true(2h, () => member.get("/studies/{id}").status() == 200)
-  member.get("/studies/{id}")
-}
-
 const late_miss_rows: Text =
   `[{"processors":1,"verdict":"misses","ticks":8,"repeats_from":null,"within_bound":false},`
     + `{"processors":2,"verdict":"misses","ticks":32,"repeats_from":null,"within_bound":false},`
@@ -681,8 +697,9 @@ test "a study keeps to its cost and its max_ticks" {
   with_server(() => {
     ann = sign_up("ann")
     _ = save_set(ann, "Moving", [(4, 3, 4), (4, 3, 8), (2, 1, 2)])
-    whole = finished_study(ann, add_study(ann, 1, 2, 2, `,"max_ticks":null`, cost: 2).int_at("id"))
-    short = finished_study(ann, add_study(ann, 1, 2, 2, `,"max_ticks":15`, cost: 2).int_at("id"))
+    unlimited = `{"migration_cost":2,"min_processors":2,"max_processors":2,"max_ticks":null}`
+    whole = finished_study(ann, ann.post("/task-sets/1/studies", unlimited).int_at("id"))
+    short = finished_study(ann, add_study(ann, 1, 2, 2, cost: 2, max_ticks: 15).int_at("id"))
     expect whole.text_at("rows.0.verdict") == "misses" and whole.int_at("rows.0.ticks") == 16
     expect short.text_at("rows.0.verdict") == "undecided" and short.int_at("rows.0.ticks") == 15
     expect short.int_at("max_ticks") == 15 and short.json_at("fewest_processors") == "null"
@@ -697,13 +714,17 @@ test "a study is refused if a number is out of range, or it hasn't 1 to 8 counts
       expect add_study(ann, 1, from, to).status() == 400
     }
 
-    for more in [`,"max_ticks":0`, `,"max_ticks":10000000000001`, `,"ticks":5`] {
-      expect add_study(ann, 1, more: more).status() == 400
+    for ticks in [0, 10_000_000_000_001] {
+      expect add_study(ann, 1, max_ticks: ticks).status() == 400
     }
 
     for cost in [-1, 1_000_000_001] { expect add_study(ann, 1, cost: cost).status() == 400 }
-    expect ann.post("/task-sets/1/studies", `{"min_processors":1,"max_processors":1}`).status()
-      == 400
+    no_cost = `{"min_processors":1,"max_processors":1}`
+    unknown_field = `{"migration_cost":0,"min_processors":1,"max_processors":3,"ticks":5}`
+    for body in [no_cost, unknown_field] {
+      expect ann.post("/task-sets/1/studies", body).status() == 400
+    }
+
     expect add_study(ann, 2).status() == 404
     expect ann.get("/studies").int_at("items.size") == 0
 
@@ -808,7 +829,7 @@ test "a study and its page agree on the rows that the bound settled" {
   with_server(() => {
     ann = sign_up("ann")
     _ = save_set(ann, "Textbook", textbook)
-    found = finished_study(ann, add_study(ann, 1, 1, 4, `,"max_ticks":10000`).int_at("id"))
+    found = finished_study(ann, add_study(ann, 1, 1, 4, max_ticks: 10_000).int_at("id"))
     expect found.int_at("fewest_processors") == 3
     expect found.json_at("rows.2")
       == `{"processors":3,"verdict":"schedulable","ticks":10000,"repeats_from":null,`
@@ -829,7 +850,7 @@ test "a row that repeated says so on its page, though it's within the bound" {
   with_server(() => {
     ann = sign_up("ann")
     _ = save_set(ann, "Thirds", thirds)
-    _ = finished_study(ann, add_study(ann, 1, 1, 2, `,"max_ticks":3`).int_at("id"))
+    _ = finished_study(ann, add_study(ann, 1, 1, 2, max_ticks: 3).int_at("id"))
     expect table_rows(ann.get("/studies/1/page"))
       == ["1|misses|3||no|A deadline was missed|", "2|schedulable|3|0|yes|The schedule repeated|"]
   })
@@ -852,7 +873,7 @@ test "an older study keeps its rows, and its page and its fewest processors agre
   test_db.run(main, database.Migrations.steps, inserts: [create_older_study], () => {
     ann = sign_up("ann")
     _ = save_set(ann, "Thirds", thirds)
-    newer = finished_study(ann, add_study(ann, 1, 2, 2, `,"max_ticks":2`).int_at("id"))
+    newer = finished_study(ann, add_study(ann, 1, 2, 2, max_ticks: 2).int_at("id"))
     expect newer.int_at("fewest_processors") == 2
 
     older = ann.get("/studies/1")
@@ -866,7 +887,7 @@ test "an older study keeps its rows, and its page and its fewest processors agre
 
 // Returns the paragraph about the fewest processors, from a new study's page.
 fn fewest_on_page(member: TestClient, set_id: Int, from: Int, to: Int) -> Text {
-  id = add_study(member, set_id, from, to, `,"max_ticks":10000`).int_at("id")
+  id = add_study(member, set_id, from, to, max_ticks: 10_000).int_at("id")
   _ = finished_study(member, id)
   page = member.get("/studies/{id}/page").body
   (page.cut_text("<p>Fewest processors: ").1 else "").cut_text("</p>").0
@@ -898,7 +919,7 @@ test "a study's page says so if no count is schedulable" {
   with_server(() => {
     ann = sign_up("ann")
     _ = save_set(ann, "Thirds", thirds)
-    _ = finished_study(ann, add_study(ann, 1, 1, 2, `,"max_ticks":2`, cost: 7).int_at("id"))
+    _ = finished_study(ann, add_study(ann, 1, 1, 2, cost: 7, max_ticks: 2).int_at("id"))
 
     page = ann.get("/studies/1/page")
     expect page.contains("On 1 to 2 processors,\nwith a migration cost of 7 ticks.")
@@ -1090,9 +1111,9 @@ test "a member can only have so many summaries waiting" {
   test_db.run(main, database.Migrations.steps, inserts: [refuse_summaries], () => {
     ann = sign_up("ann")
     _ = save_set(ann, "Dhall", dhall)
-    for _ in 0..100 { expect add_run(ann, 1, long).status() == 201 }
+    for _ in 0..100 { expect add_long_run(ann, 1).status() == 201 }
     expect ann.get("/runs/1/summary").status() == 202
-    expect add_run(ann, 1, long).text_at("code") == "too_many_waiting"
+    expect add_long_run(ann, 1).text_at("code") == "too_many_waiting"
     expect test_db.rows("select id from run").size == 100
     expect add_run(ann, 1).status() == 201
   })
@@ -1103,14 +1124,14 @@ test "a run that's deleted, by itself or with its set, no longer counts as waiti
   test_db.run(main, database.Migrations.steps, inserts: [refuse_summaries], () => {
     ann = sign_up("ann")
     for _ in 0..2 { _ = save_set(ann, "Dhall", dhall) }
-    for _ in 0..100 { expect add_run(ann, 1, long).status() == 201 }
+    for _ in 0..100 { expect add_long_run(ann, 1).status() == 201 }
 
     expect ann.delete("/runs/50").status() == 204
-    expect add_run(ann, 1, long).status() == 201
-    expect add_run(ann, 2, long).text_at("code") == "too_many_waiting"
+    expect add_long_run(ann, 1).status() == 201
+    expect add_long_run(ann, 2).text_at("code") == "too_many_waiting"
 
     expect ann.delete("/task-sets/1").status() == 204
-    for _ in 0..2 { expect add_run(ann, 2, long).status() == 201 }
+    for _ in 0..2 { expect add_long_run(ann, 2).status() == 201 }
   })
 }
 
@@ -1155,7 +1176,7 @@ test "a run that's refused because of waiting studies is told so" {
     _ = save_set(ann, "Dhall", dhall)
     _ = save_set(ann, "Backlog", [(2, 1, 1), (2, 1, 1), (2, 2, 1_000_000_000)])
     for _ in 0..100 { expect add_study(ann, 1).status() == 201 }
-    expect_too_many_waiting(add_run(ann, 2, `,"ticks":1000000`))
+    expect_too_many_waiting(add_run(ann, 2, ticks: 1_000_000))
   })
 }
 
@@ -1223,11 +1244,6 @@ test "whatever is added or deleted, the queues have just the runs and studies th
       expect_a_job_for_each_that_waits()
     }
   })
-}
-
-// With the set `dhall`, this has few jobs, but is too large to be summarized at once.
-fn add_wide_run(member: TestClient, set_id: Int) -> Reply {
-  add_run(member, set_id, `,"ticks":1400`, processors: 256)
 }
 
 test "the queue has just the waiting runs if one is added while its set or another is deleted" {
