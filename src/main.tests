@@ -24,6 +24,14 @@ with Keys, KeyChecks = FakeKeys.with_keys([("DATABASE_URL", "".bytes)])
 
 fn with_server(scene: fn()) { test_db.run(main, database.Migrations.steps, scene) }
 
+const refuse_summaries: Sql = "alter table run add check (summary is null or ticks < 1000)"
+const refuse_findings: Sql = "alter table study add check (findings is null)"
+
+// No study's rows can be saved, and no summary of 1,000 ticks or more, so they stay waiting.
+fn with_stuck_queues(scene: fn()) {
+  test_db.run(main, database.Migrations.steps, inserts: [refuse_summaries, refuse_findings], scene)
+}
+
 fn login_for(name: Str) -> Text { "name={name}&password={name}+password" }
 
 fn sign_up(name: Str) -> TestClient {
@@ -932,7 +940,7 @@ test "a study's page says so if no count is schedulable" {
 }
 
 test "a study's page has a note in place of its rows until they're computed" {
-  test_db.run(main, database.Migrations.steps, inserts: [refuse_findings], () => {
+  with_stuck_queues(() => {
     ann = sign_up("ann")
     _ = add_study(ann, save_set(ann, "Late", late_miss).int_at("id"))
     page = ann.get("/studies/1/page")
@@ -1103,17 +1111,31 @@ test "when two requests want a member's last place for a set, a run or a study, 
   })
 }
 
-// No summary of a large run can then be saved, so they pile up.
-const refuse_summaries: Sql = "alter table run add check (summary is null or ticks < 1000)"
+// ## Waiting work
+
+// Leaves this much work waiting for a set of `dhall`, and returns the studies' ids.
+fn pile_up(member: TestClient, set_id: Int, summaries: Size = 0, studies: Size = 0) -> List<Int> {
+  for _ in 0..summaries { expect add_wide_run(member, set_id).status() == 201 }
+  List.filled_by(studies, _ => {
+    added = add_study(member, set_id)
+    expect added.status() == 201
+    added.int_at("id")
+  })
+}
+
+fn expect_too_many_waiting(reply: Reply) {
+  expect reply.status() == 429 and reply.text_at("code") == "too_many_waiting"
+  expect reply.text_at("error") == "Too many of your studies and summaries are waiting."
+}
 
 test "a member can only have so many summaries waiting" {
   set_time_limit(120s)
-  test_db.run(main, database.Migrations.steps, inserts: [refuse_summaries], () => {
+  with_stuck_queues(() => {
     ann = sign_up("ann")
     _ = save_set(ann, "Dhall", dhall)
-    for _ in 0..100 { expect add_long_run(ann, 1).status() == 201 }
+    _ = pile_up(ann, 1, summaries: 100)
     expect ann.get("/runs/1/summary").status() == 202
-    expect add_long_run(ann, 1).text_at("code") == "too_many_waiting"
+    expect_too_many_waiting(add_long_run(ann, 1))
     expect test_db.rows("select id from run").size == 100
     expect add_run(ann, 1).status() == 201
   })
@@ -1121,37 +1143,34 @@ test "a member can only have so many summaries waiting" {
 
 test "a run that's deleted, by itself or with its set, no longer counts as waiting" {
   set_time_limit(120s)
-  test_db.run(main, database.Migrations.steps, inserts: [refuse_summaries], () => {
+  with_stuck_queues(() => {
     ann = sign_up("ann")
     for _ in 0..2 { _ = save_set(ann, "Dhall", dhall) }
-    for _ in 0..100 { expect add_long_run(ann, 1).status() == 201 }
+    _ = pile_up(ann, 1, summaries: 100)
 
     expect ann.delete("/runs/50").status() == 204
     expect add_long_run(ann, 1).status() == 201
-    expect add_long_run(ann, 2).text_at("code") == "too_many_waiting"
+    expect_too_many_waiting(add_long_run(ann, 2))
 
     expect ann.delete("/task-sets/1").status() == 204
     for _ in 0..2 { expect add_long_run(ann, 2).status() == 201 }
   })
 }
 
-// Nor can any study's rows be saved.
-const refuse_findings: Sql = "alter table study add check (findings is null)"
-
 test "waiting studies and summaries share a limit, and a deleted study stops counting at once" {
   set_time_limit(120s)
-  test_db.run(main, database.Migrations.steps, inserts: [refuse_summaries, refuse_findings], () => {
+  with_stuck_queues(() => {
     (ann, bo) = (sign_up("ann"), sign_up("bo"))
     for owner in [ann, ann, bo] { _ = save_set(owner, "Dhall", dhall) }
-    for _ in 0..2 { expect add_wide_run(ann, 2).status() == 201 }
-    ids = List.filled_by(97, _ => add_study(ann, 1).int_at("id"))
+    _ = pile_up(ann, 2, summaries: 2)
+    ids = pile_up(ann, 1, studies: 97)
     waiting = ann.get("/studies/{ids[96]}")
     expect waiting.status() == 202 and waiting.body == ann.get("/runs/1/summary").body
 
     (run, study) = tasks.all(() => add_wide_run(ann, 2).status(), () => add_study(ann, 2).status())
     expect [run, study].sorted() == [201, 429]
-    expect add_study(ann, 2).text_at("code") == "too_many_waiting"
-    expect add_wide_run(ann, 2).text_at("code") == "too_many_waiting"
+    expect_too_many_waiting(add_study(ann, 2))
+    expect_too_many_waiting(add_wide_run(ann, 2))
     expect add_run(ann, 2).status() == 201 and add_study(bo, 3).status() == 201
 
     expect ann.delete("/studies/{ids[49]}").status() == 204
@@ -1164,28 +1183,23 @@ test "waiting studies and summaries share a limit, and a deleted study stops cou
   })
 }
 
-fn expect_too_many_waiting(reply: Reply) {
-  expect reply.status() == 429 and reply.text_at("code") == "too_many_waiting"
-  expect reply.text_at("error") == "Too many of your studies and summaries are waiting."
-}
-
 test "a run that's refused because of waiting studies is told so" {
   set_time_limit(120s)
-  test_db.run(main, database.Migrations.steps, inserts: [refuse_findings], () => {
+  with_stuck_queues(() => {
     ann = sign_up("ann")
     _ = save_set(ann, "Dhall", dhall)
     _ = save_set(ann, "Backlog", [(2, 1, 1), (2, 1, 1), (2, 2, 1_000_000_000)])
-    for _ in 0..100 { expect add_study(ann, 1).status() == 201 }
+    _ = pile_up(ann, 1, studies: 100)
     expect_too_many_waiting(add_run(ann, 2, ticks: 1_000_000))
   })
 }
 
 test "whatever mix of studies and summaries is waiting, each refusal names both" {
   set_time_limit(120s)
-  test_db.run(main, database.Migrations.steps, inserts: [refuse_summaries, refuse_findings], () => {
+  with_stuck_queues(() => {
     ann = sign_up("ann")
     _ = save_set(ann, "Dhall", dhall)
-    var study_ids = List.filled_by(100, _ => add_study(ann, 1).int_at("id"))
+    var study_ids = pile_up(ann, 1, studies: 100)
     loop {
       expect_too_many_waiting(add_wide_run(ann, 1))
       expect_too_many_waiting(add_study(ann, 1))
@@ -1221,7 +1235,7 @@ fn expect_a_job_for_each_that_waits() {
 test "whatever is added or deleted, the queues have just the runs and studies that are waiting" (
   steps: Steps,
 ) {
-  test_db.run(main, database.Migrations.steps, inserts: [refuse_summaries, refuse_findings], () => {
+  with_stuck_queues(() => {
     // Ann has the first two sets and Bo the third. Each set starts with a large run and a study.
     (ann, bo) = (sign_up("ann"), sign_up("bo"))
     owners = [ann, ann, bo]
@@ -1247,7 +1261,7 @@ test "whatever is added or deleted, the queues have just the runs and studies th
 }
 
 test "the queue has just the waiting runs if one is added while its set or another is deleted" {
-  test_db.run(main, database.Migrations.steps, inserts: [refuse_summaries, refuse_findings], () => {
+  with_stuck_queues(() => {
     ann = sign_up("ann")
     _ = add_wide_run(ann, save_set(ann, "Dhall", dhall).int_at("id"))
     (added, run_deleted, set_deleted) = simulate(
@@ -1265,7 +1279,7 @@ test "the queue has just the waiting runs if one is added while its set or anoth
 }
 
 test "the queue has just the waiting studies if one is added while its set or another is deleted" {
-  test_db.run(main, database.Migrations.steps, inserts: [refuse_findings], () => {
+  with_stuck_queues(() => {
     ann = sign_up("ann")
     _ = add_study(ann, save_set(ann, "Dhall", dhall).int_at("id"))
     (added, study_deleted, set_deleted) = simulate(
