@@ -1,300 +1,25 @@
 // These tests run the real server beside an empty database, on a simulated network and clock.
-import json { Json }
-import keys { FakeKeys }
+import json
 import sql
 import tasks
 import server/access_test { Customer }
-import server/db { Schema }
 import server/scenarios {
-  Reply, TestClient, anonymous, as_user, becomes_true, kill, served_routes, set_peer, start, wait,
+  Reply, TestClient, anonymous, becomes_true, kill, served_routes, set_peer, start, wait,
 }
 import server/test_db
 import server/two_worlds
 import ./model { SmallRun }
 import ./samples { Times, dhall, late_miss, migrating, textbook, thirds }
+import ./scenes/calls {
+  add_long_run, add_run, add_study, add_wide_run, body_for, finished_study, save_set, sign_up,
+}
+import ./scenes/searches { search_for }
 import ./simulation { Setup }
 import ./summary { Summary }
 import ./task_set { Task }
 import ./timeline { Row }
 
-with scenarios
-
-// The test database accepts any client, so its password is empty.
-with Keys, KeyChecks = FakeKeys.with_keys([("DATABASE_URL", "".bytes)])
-
-fn with_server(scene: fn()) { test_db.run(main, database.Migrations.steps, scene) }
-
-const refuse_summaries: Sql = "alter table run add check (summary is null or ticks < 1000)"
-const refuse_findings: Sql = "alter table study add check (findings is null)"
-
-// No study's rows can be saved, and no summary of 1,000 ticks or more, so they stay waiting.
-fn with_stuck_queues(scene: fn()) {
-  test_db.run(main, database.Migrations.steps, inserts: [refuse_summaries, refuse_findings], scene)
-}
-
-fn login_for(name: Str) -> Text { "name={name}&password={name}+password" }
-
-fn sign_up(name: Str) -> TestClient {
-  as_user(name).with_login(anonymous().post("/join", login_for(name), :form))
-}
-
-// These have no limits, so that a test can send a number that's out of range.
-data SentTask { period: Int, execution_time: Int, deadline: Int }
-data SentSet is Json { name: Text, tasks: List<SentTask> }
-data SentRun is Json { processors: Int, migration_cost: Int, hyperperiods: Int?, ticks: Int? }
-
-data SentStudy is Json {
-  migration_cost: Int,
-  min_processors: Int,
-  max_processors: Int,
-  max_ticks: Int?,
-}
-
-fn save_set(member: TestClient, name: Str, times: [Times]) -> Reply {
-  sent = times.map(((period, execution_time, deadline)) => {
-    SentTask { period, execution_time, deadline }
-  })
-
-  member.post("/task-sets", json.encode(SentSet { name, tasks: sent }))
-}
-
-fn add_run(
-  member: TestClient,
-  set_id: Int,
-  processors: Int = 2,
-  cost: Int = 0,
-  hyperperiods: Int? = none,
-  ticks: Int? = none,
-) -> Reply {
-  sent = SentRun { processors, migration_cost: cost, hyperperiods, ticks }
-  member.post("/task-sets/{set_id}/runs", json.encode(sent))
-}
-
-// With the set `dhall`, this is just too large to be summarized at once.
-fn add_long_run(member: TestClient, set_id: Int) -> Reply {
-  add_run(member, set_id, hyperperiods: 626)
-}
-
-// With the set `dhall`, this has few jobs, but is too large to be summarized at once.
-fn add_wide_run(member: TestClient, set_id: Int) -> Reply {
-  add_run(member, set_id, processors: 256, ticks: 1_400)
-}
-
-// If this meets the saving of another study's rows, its transaction may be tried again, which skips
-// an id.
-fn add_study(
-  member: TestClient,
-  set_id: Int,
-  from: Int = 1,
-  to: Int = 3,
-  cost: Int = 0,
-  max_ticks: Int? = none,
-) -> Reply {
-  sent = SentStudy { migration_cost: cost, min_processors: from, max_processors: to, max_ticks }
-  member.post("/task-sets/{set_id}/studies", json.encode(sent))
-}
-
-fn finished_study(member: TestClient, id: Int) -> Reply {
-  expect becomes_true(2h, () => member.get("/studies/{id}").status() == 200)
-  member.get("/studies/{id}")
-}
-
-// ## Accounts
-
-test "a name can only be taken once" {
-  with_server(() => {
-    expect anonymous().post("/join", login_for("ann"), :form).status() == 204
-    expect anonymous().post("/join", login_for("ann"), :form).status() == 409
-  })
-}
-
-test "a session needs the right password, and ends at a logout" {
-  with_server(() => {
-    _ = sign_up("ann")
-    expect anonymous().post("/login", "name=ann&password=a+guess", :form).status() == 401
-
-    ann = as_user("ann").with_login(anonymous().post("/login", login_for("ann"), :form))
-    expect ann.get("/runs").status() == 200
-    expect ann.post("/logout", "").status() == 204
-    expect ann.get("/runs").status() == 401
-  })
-}
-
-test "a browser is asked to log in, and is then shown its member's runs" {
-  with_server(() => {
-    ann = sign_up("ann")
-    _ = save_set(ann, "Dhall", dhall)
-    for _ in 0..2 { _ = add_run(ann, 1) }
-
-    var browser = anonymous().with_header("accept", "text/html,*/*;q=0.8").with_cookies()
-    refusal = browser.get("/runs/1/timeline")
-    expect refusal.status() == 401 and refusal.contains("<a href='/'>Log in</a>")
-    expect browser.get("/").contains(`action="/login"`)
-
-    runs_page = browser.post("/login", login_for("ann"))
-    expect runs_page.contains("Dhall") and runs_page.contains(`href="/runs/1/timeline"`)
-    expect browser.get("/runs/1/timeline").status() == 200
-
-    newest = browser.get("/?limit=1")
-    expect newest.contains("/runs/2/") and not newest.contains("/runs/1/")
-    older = (newest.body.cut_text("<a href='").1 else "").cut('\'').0
-    expect browser.get(older).contains("/runs/1/") and not browser.get(older).contains("/runs/2/")
-
-    expect browser.post("/logout", "").contains(`action="/login"`)
-  })
-}
-
-// ## Task sets
-
-test "a task set outlasts a restart, until it's deleted" {
-  with_server(() => {
-    ann = sign_up("ann")
-    expect save_set(ann, "Dhall", dhall).status() == 201
-    kill()
-    start([])
-
-    saved = ann.get("/task-sets/1")
-    expect saved.text_at("name") == "Dhall" and saved.int_at("tasks.2.execution_time") == 10
-    expect saved.int_at("task_count") == 3 and saved.int_at("hyperperiod") == 110
-    expect saved.json_at("utilization") == "1.309091"
-
-    expect ann.delete("/task-sets/1").status() == 204
-    expect ann.get("/task-sets/1").status() == 404
-  })
-}
-
-test "a task set has to have a name, and tasks whose numbers are in range" {
-  with_server(() => {
-    ann = sign_up("ann")
-    expect save_set(ann, "", dhall).status() == 400
-    expect save_set(ann, "a\0b", dhall).status() == 400
-    expect save_set(ann, "Empty", []).status() == 400
-    expect save_set(ann, "Huge", List.filled(1_001, (1, 1, 1))).status() == 400
-    for task in [(0, 1, 1), (1, 0, 1), (1, 1, -1), (1_000_000_001, 1, 1)] {
-      expect save_set(ann, "Bad", [task]).status() == 400
-    }
-
-    expect save_set(ann, "Heaviest", List.filled(1_000, (1, 1_000_000_000, 1))).status() == 201
-  })
-}
-
-// ## Searching
-
-fn search_for(member: TestClient, filter: Str, sort: Str = "") -> Reply {
-  member.get("/task-sets?filter={filter.percent_encode()}&sort={sort}")
-}
-
-fn names_in(found: Reply) -> List<Text> {
-  List.filled_by(found.int_at("items.size"), i => found.text_at("items.{i}.name"))
-}
-
-test "sets are found by utilization and by task count, in the order that's asked for" {
-  with_server(() => {
-    (ann, bo) = (sign_up("ann"), sign_up("bo"))
-    _ = save_set(ann, "Dhall", dhall)
-    _ = save_set(ann, "Light", [(10, 1, 10)])
-    _ = save_set(ann, "Thirds", List.filled(3, (3, 1, 3)))
-    _ = save_set(bo, "Bo's", dhall)
-
-    expect names_in(ann.get("/task-sets")) == ["Dhall", "Light", "Thirds"]
-    expect names_in(search_for(ann, "utilization > 1.3")) == ["Dhall"]
-    expect names_in(search_for(ann, "utilization = 1")) == ["Thirds"]
-    expect names_in(search_for(ann, "task_count = 3", "utilization")) == ["Thirds", "Dhall"]
-    expect names_in(search_for(ann, "task_count < 2 or true", "-name"))
-      == ["Thirds", "Light", "Dhall"]
-
-    first = ann.get("/task-sets?sort=-utilization&limit=2")
-    expect names_in(first) == ["Dhall", "Thirds"]
-    expect names_in(ann.get("/task-sets?sort=-utilization&after={first.text_at("next")}"))
-      == ["Light"]
-  })
-}
-
-test "a search that makes no sense is refused" {
-  with_server(() => {
-    ann = sign_up("ann")
-    for filter in ["utilization >", "member_id = 'x'", "task_count = 'many'"] {
-      expect search_for(ann, filter).status() == 400
-    }
-
-    expect search_for(ann, "", "tasks").status() == 400
-  })
-}
-
-// ## Runs
-
-test "a run lasts one hyperperiod, or as many as are asked for, or some ticks" {
-  with_server(() => {
-    ann = sign_up("ann")
-    _ = save_set(ann, "Dhall", dhall)
-    expect add_run(ann, 1).int_at("ticks") == 110
-    expect add_run(ann, 1, hyperperiods: 3).int_at("ticks") == 330
-    expect add_run(ann, 1, processors: 4, cost: 3, ticks: 7).status() == 201
-
-    run = ann.get("/runs/3")
-    expect run.int_at("ticks") == 7 and run.int_at("task_set_id") == 1
-    expect run.int_at("processors") == 4 and run.int_at("migration_cost") == 3
-  })
-}
-
-test "a run is refused if a number is out of range, or it's too long or too large" {
-  with_server(() => {
-    ann = sign_up("ann")
-    _ = save_set(ann, "Dhall", dhall)
-    expect add_run(ann, 1, processors: 0).status() == 400
-    expect add_run(ann, 1, processors: 257).status() == 400
-    expect add_run(ann, 1, cost: -1).status() == 400
-    expect add_run(ann, 1, hyperperiods: 0).status() == 400
-    expect add_run(ann, 1, ticks: 0).status() == 400
-    expect add_run(ann, 1, hyperperiods: 1, ticks: 1).status() == 400
-
-    expect add_run(ann, 1, hyperperiods: Int.max_value()).text_at("code") == "too_long"
-    expect add_run(ann, 1, hyperperiods: 625_001).text_at("code") == "too_large"
-
-    _ = save_set(ann, "Dense", List.filled(1_000, (1, 1, 1)))
-    expect add_run(ann, 2, ticks: 10_000_000_000_000).text_at("code") == "too_large"
-    expect add_run(ann, 3).status() == 404
-    expect ann.get("/runs").int_at("items.size") == 0
-  })
-}
-
-test "a set whose hyperperiod is too long can still be run for some ticks" {
-  with_server(() => {
-    ann = sign_up("ann")
-    saved = save_set(ann, "Primes", [(999_999_937, 1, 5), (999_999_929, 1, 5)])
-    expect saved.json_at("hyperperiod") == "null"
-    expect add_run(ann, 1).text_at("code") == "too_long"
-    expect add_run(ann, 1, ticks: 1_000_000_000_000).status() == 201
-  })
-}
-
-test "a run is deleted by itself, or with its task set" {
-  with_server(() => {
-    ann = sign_up("ann")
-    for set_id in 1..=2 {
-      _ = save_set(ann, "Dhall", dhall)
-      for _ in 0..2 { _ = add_run(ann, set_id) }
-    }
-
-    expect ann.delete("/runs/1").status() == 204
-    expect ann.get("/runs?task_set_id=1").int_at("items.size") == 1
-    expect ann.delete("/task-sets/2").status() == 204
-    expect ann.get("/runs").int_at("items.size") == 1 and ann.get("/runs/2").status() == 200
-  })
-}
-
-test "a run that's added while its set is deleted doesn't outlast it" {
-  with_server(() => {
-    ann = sign_up("ann")
-    _ = save_set(ann, "Dhall", dhall)
-    statuses = simulate(only: [], () => tasks.map_index(2, i => {
-      if i == 0 { add_run(ann, 1).status() } else { ann.delete("/task-sets/1").status() }
-    }))
-
-    expect statuses[0] is 201 | 404 and statuses[1] == 204
-    expect ann.get("/runs").int_at("items.size") == 0
-  })
-}
+with main
 
 // ## Summaries
 
@@ -878,7 +603,7 @@ const create_older_study: Sql = """
   """
 
 test "an older study keeps its rows, and its page and its fewest processors agree with them" {
-  test_db.run(main, database.Migrations.steps, inserts: [create_older_study], () => {
+  with_database([create_older_study], () => {
     ann = sign_up("ann")
     _ = save_set(ann, "Thirds", thirds)
     newer = finished_study(ann, add_study(ann, 1, 2, 2, max_ticks: 2).int_at("id"))
@@ -1098,7 +823,7 @@ const create_filler: Sql = """
   """
 
 test "when two requests want a member's last place for a set, a run or a study, only one gets it" {
-  test_db.run(main, database.Migrations.steps, inserts: [create_filler], () => {
+  with_database([create_filler], () => {
     ann = sign_up("ann")
     _ = save_set(ann, "Filler", dhall)
     expect tasks.map_index(2, _ => save_set(ann, "Last", dhall).status()).sorted() == [201, 409]
@@ -1325,20 +1050,6 @@ test "a timeline fails soon if the database hangs while its run is being read" {
     expect call_with_hang(ann, "GET", "/runs/1/timeline", "", round_trip * 4).status() == 503
     expect becomes_true(1m, () => ann.get("/runs/1/timeline").status() == 200)
   })
-}
-
-// Returns a body that the route accepts.
-fn body_for(method: Str, pattern: Str, name: Str) -> Text {
-  match (method, pattern) {
-    ("POST", "/join") => "\{\"name\":\"new_{name}\",\"password\":\"a long password\"}"
-    ("POST", "/login") => "\{\"name\":\"{name}\",\"password\":\"{name} password\"}"
-    ("POST", "/task-sets") =>
-      `{"name":"One","tasks":[{"period":1,"execution_time":1,"deadline":1}]}`
-    ("POST", "/task-sets/:id/runs") => `{"processors":1,"migration_cost":0}`
-    ("POST", "/task-sets/:id/studies") =>
-      `{"migration_cost":0,"min_processors":1,"max_processors":1}`
-    else => ""
-  }
 }
 
 // This finds each route by itself. The hang comes later each time, until the call is done first.
