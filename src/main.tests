@@ -1,5 +1,4 @@
 // These tests run the real server beside an empty database, on a simulated network and clock.
-import json
 import sql
 import tasks
 import server/access_test { Customer }
@@ -8,395 +7,16 @@ import server/scenarios {
 }
 import server/test_db
 import server/two_worlds
-import ./model { SmallRun }
-import ./samples { Times, dhall, late_miss, migrating, textbook, thirds }
+import ./model
+import ./samples { dhall, late_miss, migrating, textbook, thirds }
+import ./scenes/against_model { add_run_of, expect_same_as_model }
 import ./scenes/calls {
   add_long_run, add_run, add_study, add_wide_run, body_for, finished_study, save_set, sign_up,
 }
+import ./scenes/html_text { table_rows, text_between }
 import ./scenes/searches { search_for }
-import ./simulation { Setup }
-import ./summary { Summary }
-import ./task_set { Task }
-import ./timeline { Row }
 
 with main
-
-// ## Summaries
-
-// Each of its hyperperiods has 32 jobs. The heavy task misses its first deadline, and its last,
-// where it loses a tie.
-fn expect_long_summary(member: TestClient, run_id: Int) {
-  expect becomes_true(10m, () => member.get("/runs/{run_id}/summary").status() == 200)
-  totals = member.get("/runs/{run_id}/summary")
-  expect totals.int_at("jobs_finished") == 626 * 32 - 1 and totals.int_at("misses") == 626 * 2
-}
-
-test "a small run has its summary at once" {
-  with_server(() => {
-    ann = sign_up("ann")
-    _ = save_set(ann, "Dhall", dhall)
-    _ = add_run(ann, 1, ticks: 12)
-
-    totals = ann.get("/runs/1/summary")
-    expect totals.int_at("misses") == 1 and totals.int_at("first_miss_tick") == 11
-    expect totals.int_at("work_ticks") == 16 and totals.int_at("idle_ticks") == 8
-    expect totals.int_at("tasks.2.worst_tardiness") == 1
-  })
-}
-
-test "a task whose late jobs never finish looks late, in a small run and in a large one" {
-  with_server(() => {
-    ann = sign_up("ann")
-    _ = save_set(ann, "Endless", [(2, 1_000_000, 2)])
-    ticks = each(2, 1_000)
-    _ = add_run(ann, 1, processors: 256, ticks: ticks)
-    expect becomes_true(1m, () => ann.get("/runs/1/summary").status() == 200)
-
-    totals = ann.get("/runs/1/summary")
-    expect totals.int_at("misses") == ticks / 2 and totals.int_at("jobs_finished") == 0
-    expect totals.json_at("tasks.0.worst_response_time") == "1000000"
-    expect totals.json_at("tasks.0.worst_tardiness") == "999998"
-  })
-}
-
-test "a run whose size is just 100,000 is summarized before it's accepted" {
-  with_server(() => {
-    ann = sign_up("ann")
-    _ = save_set(ann, "Dhall", dhall)
-    expect add_run(ann, 1, hyperperiods: 625).status() == 201
-    kill()
-    expect test_db.rows("select id from run where summary is not null").size == 1
-  })
-}
-
-test "a large run gets its summary in the background, even after a crash" {
-  with_server(() => {
-    ann = sign_up("ann")
-    _ = save_set(ann, "Dhall", dhall)
-    expect add_long_run(ann, 1).status() == 201
-    kill()
-    expect test_db.rows("select id from run where summary is null").size == 1
-    start([])
-    expect_long_summary(ann, 1)
-  })
-}
-
-test "whatever fails, a run that was accepted gets the whole of its summary" {
-  set_time_limit(120s)
-
-  // This has few jobs, but is too large to be summarized at once.
-  task = Task { period: 4, execution_time: 3, deadline: 2 }
-  setup = Setup { tasks: List.filled(3, task), processors: 256, migration_cost: 0, ticks: 520 }
-  with_server(() => {
-    ann = sign_up("ann")
-    _ = save_set(ann, "Late", List.filled(3, (4, 3, 2)))
-    reply = simulate(() => {
-      added = add_run(ann, 1, processors: 256, ticks: 520)
-      wait(1s)  // The summary is computed and saved in this time.
-      added
-    })
-
-    expect becomes_true(10m, () => ann.get("/runs").status() == 200)
-    saved = ann.get("/runs")
-    expect saved.int_at("items.size") == 1 or reply.end is not :status(201)
-    for i in 0..saved.int_at("items.size") {
-      path = "/runs/{saved.int_at("items.{i}.id")}/summary"
-      expect becomes_true(2h, () => ann.get(path).status() == 200)
-      expect json.decode<Summary>(ann.get(path).body) == summary.summarize(setup)
-    }
-  })
-}
-
-test "a retry adds one run and one summary, even if a reply is lost" {
-  set_time_limit(120s)
-  with_server(() => {
-    ann = sign_up("ann")
-    _ = save_set(ann, "Dhall", dhall)
-    retrying = ann.with_header("idempotency-key", "k")
-    _ = simulate(only: [:lost_reply], () => add_long_run(retrying, 1))
-    run_id = add_long_run(retrying, 1).int_at("id")
-    expect ann.get("/runs").int_at("items.size") == 1
-    expect_long_summary(ann, run_id)
-  })
-}
-
-test "members' large runs are summarized side by side, and a deleted one is passed over" {
-  with_server(() => {
-    members = [sign_up("ann"), sign_up("bo")]
-    for member in members { _ = save_set(member, "Dhall", dhall) }
-    run_ids = tasks.map_index(2, i => {
-      deleted = add_long_run(members[i], i + 1).int_at("id")
-      expect members[i].delete("/runs/{deleted}").status() == 204
-      add_long_run(members[i], i + 1).int_at("id")
-    })
-
-    for i, member in members { expect_long_summary(member, run_ids[i]) }
-    expect becomes_true(1m, () => test_db.rows("select id from st_jobs").is_empty())
-  })
-}
-
-// ## Timelines
-
-// Returns the text of part of a table, with a bar after each cell.
-fn cell_text(html: Str) -> Text {
-  with_bars = html.replace("</td>", "|").replace("</th>", "|")
-  with_bars.split('<').map(part => copy (part.cut('>').1 else "")).join("")
-}
-
-fn text_between(html: Str, before: Str, after: Str) -> Text {
-  cell_text((html.cut_text(before).1 else "").cut_text(after).0)
-}
-
-fn table_rows(page: Reply) -> List<Text> {
-  page.body.lines()
-    .filter(line => line.starts_with("<tr") and line.ends_with("</td></tr>"))
-    .map(line => cell_text(line))
-}
-
-test "a timeline shows each processor's job, a migration and its cost, and a miss" {
-  with_server(() => {
-    ann = sign_up("ann")
-    _ = save_set(ann, "<b>Moving</b>", migrating)
-    _ = add_run(ann, 1, cost: 2, ticks: 12)
-
-    page = ann.get("/runs/1/timeline")
-    expect page.header("content-type").starts_with("text/html")
-    expect table_rows(page) == [
-      "0|2|T1.1|T2.1|||",
-      "2|4|T3.1|T2.1|||",
-      "4|5|T1.2|T2.1|||",
-      "5|6|T1.2|T3.1 migrating|T3.1 from P1 to P2||",
-      "6|7|idle|T3.1 migrating|||",
-      "7|8|idle|T3.1||T3.1 missed at tick 8, 1 left|",
-      "8|9|T1.3|T3.1 late|||",
-      "9|10|T1.3|idle|||",
-      "10|12|idle|idle|||",
-    ]
-
-    expect page.body.count("<tr class='miss'>") == 1 and page.contains("<tr class='miss'><td>7<")
-    expect page.body.lines()
-      .any(line => line.starts_with(".miss td") and line.contains("background"))
-    expect page.body.ends_with("End of the timeline at tick 12, with 1 deadline miss.</p>")
-    expect page.body.contains("&lt;b&gt;Moving") and not page.body.contains("<b>Moving")
-  })
-}
-
-test "a timeline's head says which run it is, and what each column holds" {
-  with_server(() => {
-    ann = sign_up("ann")
-    _ = save_set(ann, "Dhall", dhall)
-    _ = save_set(ann, "Moving", migrating)
-    _ = add_run(ann, 2, processors: 3, cost: 7, ticks: 12)
-
-    page = ann.get("/runs/1/timeline?from=4&until=9").body.replace("\n", "")
-    expect page.contains("<h1>Run 1 of Moving</h1>")
-    expect page.contains("12 ticks on 3 processors,with a migration cost of 7 ticks.")
-    expect page.contains(`href="/runs/1/misses.csv"`)
-    expect page.contains(`min="0" value="4"`) and page.contains(`max="12" value="9"`)
-
-    expect text_between(page, "</summary>", "</details>")
-      == "Task|Period|Execution time|Deadline|T1|4|2|2|T2|20|5|6|T3|20|4|8|"
-    expect text_between(page, "<thead>", "</thead>")
-      == "From|Until|P1|P2|P3|Migrations|Deadline misses|"
-    expect text_between(ann.get("/").body.replace("\n", ""), "<thead>", "<a ")
-      == "Run|Task set|Processors|Migration cost|Ticks|Results|1|Moving|3|7|12|"
-  })
-}
-
-test "a timeline can be cut down to some of its ticks" {
-  with_server(() => {
-    ann = sign_up("ann")
-    _ = save_set(ann, "Moving", migrating)
-    _ = add_run(ann, 1, cost: 2)
-    expect table_rows(ann.get("/runs/1/timeline?from=3&until=5"))
-      == ["3|4|T3.1|T2.1|||", "4|5|T1.2|T2.1|||"]
-    expect ann.get("/runs/1/timeline?from=&until=").contains("End of the timeline at tick 20,")
-    for window in ["from=20", "from=5&until=5", "until=21", "from=-1"] {
-      expect ann.get("/runs/1/timeline?{window}").status() == 400
-    }
-  })
-}
-
-// ## Lists of misses
-
-const sheet_header: Str = "tick,task,job,released_at,work_left\r\n"
-
-test "each miss is one row of the sheet, up to the run's last tick" {
-  with_server(() => {
-    ann = sign_up("ann")
-    _ = save_set(ann, "Dhall", dhall)
-    _ = add_run(ann, 1)
-    _ = add_run(ann, 1, processors: 3)
-
-    sheet = ann.get("/runs/1/misses.csv")
-    expect sheet.header("content-type").starts_with("text/csv")
-    expect sheet.header("content-disposition").contains("run-1-misses.csv")
-    expect sheet.body == "{sheet_header}11,3,1,0,1\r\n110,3,10,99,1\r\n"
-    expect ann.get("/runs/2/misses.csv").body == sheet_header
-  })
-}
-
-test "a sheet can be cut down to some of its ticks, and its name then says which" {
-  with_server(() => {
-    ann = sign_up("ann")
-    _ = save_set(ann, "Behind", [(1, 2, 1)])
-    _ = add_run(ann, 1, processors: 1, ticks: 10)
-
-    middle = ann.get("/runs/1/misses.csv?from=3&until=6")
-    expect middle.body == "{sheet_header}4,1,4,3,2\r\n5,1,5,4,2\r\n6,1,6,5,2\r\n"
-    expect middle.header("content-disposition").contains(`"run-1-misses-3-6.csv"`)
-
-    last = ann.get("/runs/1/misses.csv?from=9")
-    expect last.body == "{sheet_header}10,1,10,9,2\r\n"
-    expect last.header("content-disposition").contains(`"run-1-misses-9-10.csv"`)
-
-    whole = ann.get("/runs/1/misses.csv")
-    for window in ["from=0&until=10", "from=&until="] {
-      same = ann.get("/runs/1/misses.csv?{window}")
-      expect same.body == whole.body
-      expect same.header("content-disposition") == whole.header("content-disposition")
-    }
-
-    for window in ["from=5&until=5", "until=11", "from=x", "from=10", "from=-1", "until=0"] {
-      refusal = ann.get("/runs/1/misses.csv?{window}")
-      expect refusal.status() == 400 and refusal.body == ann.get("/runs/1/timeline?{window}").body
-    }
-  })
-}
-
-test "a run's timeline, sheet and summary have the same misses and migrations" {
-  with_server(() => {
-    ann = sign_up("ann")
-    _ = save_set(ann, "Moving", migrating)
-    _ = add_run(ann, 1, cost: 2, hyperperiods: 1_200)
-    expect becomes_true(1m, () => ann.get("/runs/1/summary").status() == 200)
-    replies = tasks.map_index(3, i => ann.get("/runs/1/{["timeline", "misses.csv", "summary"][i]}"))
-    (page, sheet, totals) = (replies[0], replies[1], replies[2])
-
-    in_sheet = sheet.body.lines()[1..].map(line => {
-      [tick, task, job, _, left] = line.split(',').list() else panic("a row has five cells")
-      "T{task}.{job} missed at tick {tick}, {left} left"
-    })
-
-    on_page = page.body.split_text("<div>").map(part => copy part.cut('<').0)
-    expect on_page.filter(event => event.contains(" missed ")) == in_sheet
-    expect in_sheet.size == totals.int_at("misses") and in_sheet.size == 1_200
-    expect on_page.count(event => event.contains(" from P")) == totals.int_at("migrations")
-  })
-}
-
-test "jobs that miss at the same tick are each shown and counted, with their own work left" {
-  with_server(() => {
-    ann = sign_up("ann")
-    _ = save_set(ann, "Swamped", List.filled(3, (4, 4, 4)))
-    _ = add_run(ann, 1, processors: 1, ticks: 9)
-
-    page = ann.get("/runs/1/timeline")
-    expect table_rows(page) == [
-      "0|4|T1.1||T2.1 missed at tick 4, 4 leftT3.1 missed at tick 4, 4 left|",
-      "4|8|T2.1 late||T1.2 missed at tick 8, 4 leftT2.2 missed at tick 8, 4 left"
-        + "T3.2 missed at tick 8, 4 left|",
-      "8|9|T3.1 late|||",
-    ]
-
-    expect page.body.ends_with("End of the timeline at tick 9, with 5 deadline misses.</p>")
-    expect ann.get("/runs/1/misses.csv").body.lines()[1..]
-      == ["4,2,1,0,4", "4,3,1,0,4", "8,1,2,4,4", "8,2,2,4,4", "8,3,2,4,4"]
-    expect ann.get("/runs/1/summary").int_at("misses") == 5
-  })
-}
-
-// ## What's sent, against the model
-
-// Saves the set and its run, and returns the run's path.
-fn add_run_of(member: TestClient, setup: Setup, name: Str = "Modeled") -> Text {
-  rows: List<Times> = setup.tasks.map(task => (task.period, task.execution_time, task.deadline))
-  set_id = save_set(member, name, rows).int_at("id")
-  added = add_run(member, set_id, setup.processors, setup.migration_cost, ticks: setup.ticks)
-  "/runs/{added.int_at("id")}"
-}
-
-// Returns what `table_rows` should make of a row.
-fn text_of(setup: Setup, row: Row) -> Text {
-  var cells = List.filled<Text>(setup.processors, "idle"), migrations = "", misses = ""
-  for turn in row.turns {
-    (job, task) = ("T{turn.id.task}.{turn.id.job}", setup.tasks[turn.id.task - 1])
-    is_late = row.start >= (turn.id.job - 1) * task.period + task.deadline
-    cells[turn.processor - 1] = job
-    if turn.is_paying { cells[turn.processor - 1].add(" migrating") }
-    if is_late { cells[turn.processor - 1].add(" late") }
-    if turn.moved_from is some(left) { migrations.add("{job} from P{left} to P{turn.processor}") }
-  }
-
-  for miss in row.misses {
-    misses.add("T{miss.id.task}.{miss.id.job} missed at tick {miss.tick}, {miss.work_left} left")
-  }
-
-  "{row.start}|{row.end}|{cells.join("|")}|{migrations}|{misses}|"
-}
-
-fn expect_timeline(page: Reply, setup: Setup, from: Int, until: Int) {
-  rows = model.rows_of(Setup { ..setup, ticks: until }, from)
-  expect table_rows(page) == rows.map(row => text_of(setup, row))
-  expect page.body.split_text("<tr class='miss'><td>")
-      .list()[1..]
-      .map(row => row.cut('<').0.to_int())
-    == rows.filter(row => not row.misses.is_empty()).map(row => some(row.start))
-
-  // These come from the whole run, so the parts of a timeline have each of its misses once.
-  misses = model.history_of(setup).misses.count(miss => from < miss.tick <= until)
-  expect page.body.count(" missed at tick ") == misses
-  expect page.body.contains("End of the timeline at tick {until}, with {misses} deadline miss")
-}
-
-fn expect_sheet(sheet: Reply, setup: Setup, from: Int, until: Int) {
-  misses = model.history_of(setup).misses.filter(miss => from < miss.tick <= until)
-  lines: List<Text> = misses.map(miss => {
-    released_at = miss.tick - setup.tasks[miss.id.task - 1].deadline
-    "{miss.tick},{miss.id.task},{miss.id.job},{released_at},{miss.work_left}\r\n"
-  })
-
-  expect sheet.body == "{sheet_header}{lines.join("")}"
-  range: Text = if until - from == setup.ticks { "" } else { "-{from}-{until}" }
-  expect sheet.header("content-disposition").contains("-misses{range}.csv")
-}
-
-// Checks the run's summary, and then its timeline and sheet, whole and in parts around `cut`.
-fn expect_same_as_model(member: TestClient, run: Str, setup: Setup, cut: Int = 0) {
-  expect json.decode<Summary>(member.get("{run}/summary").body) == model.summary_of(setup)
-
-  var parts: List<(Text, Int, Int)> = [("", 0, setup.ticks)]
-  if cut > 0 {
-    parts.push(("?until={cut}", 0, cut))
-    parts.push(("?from={cut}", cut, setup.ticks))
-    parts.push(("?from={cut / 2}&until={cut}", cut / 2, cut))
-  }
-
-  for (query, from, until) in parts {
-    expect_timeline(member.get("{run}/timeline{query}"), setup, from, until)
-    expect_sheet(member.get("{run}/misses.csv{query}"), setup, from, until)
-  }
-}
-
-test "a run's timeline, sheet and summary are the model's" (run: SmallRun, cut: u8) {
-  with_server(() => {
-    (ann, setup) = (sign_up("ann"), run.setup())
-    expect_same_as_model(ann, add_run_of(ann, setup), setup, Int(cut) % setup.ticks)
-  })
-}
-
-test "the timeline, sheet and summary are the model's where jobs often migrate" {
-  with_server(() => {
-    ann = sign_up("ann")
-    setups = copy model.busy_runs().first_items(25)
-    runs = setups.map(setup => add_run_of(ann, setup))
-    for i, setup in setups { expect_same_as_model(ann, runs[i], setup, 5 * i) }
-
-    rows = setups.flat_map(setup => model.rows_of(setup, 0))
-    expect rows.count(row => row.misses.size > 1) > 10
-    expect rows.any(row => row.turns.count(turn => turn.moved_from is not none) > 1)
-  })
-}
 
 // ## Studies
 
