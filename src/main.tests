@@ -3,426 +3,19 @@ import sql
 import tasks
 import server/access_test { Customer }
 import server/scenarios {
-  Reply, TestClient, anonymous, becomes_true, kill, served_routes, set_peer, start, wait,
+  Reply, TestClient, anonymous, becomes_true, served_routes, set_peer, wait,
 }
 import server/test_db
 import server/two_worlds
 import ./model
-import ./samples { dhall, late_miss, migrating, textbook, thirds }
+import ./samples { dhall, late_miss, late_miss_rows, migrating }
 import ./scenes/against_model { add_run_of, expect_same_as_model }
 import ./scenes/calls {
   add_long_run, add_run, add_study, add_wide_run, body_for, finished_study, save_set, sign_up,
 }
-import ./scenes/html_text { table_rows, text_between }
 import ./scenes/searches { search_for }
 
 with main
-
-// ## Studies
-
-const late_miss_rows: Text =
-  `[{"processors":1,"verdict":"misses","ticks":8,"repeats_from":null,"within_bound":false},`
-    + `{"processors":2,"verdict":"misses","ticks":32,"repeats_from":null,"within_bound":false},`
-    + `{"processors":3,"verdict":"schedulable","ticks":4,"repeats_from":0,"within_bound":false}]`
-
-test "a study has a row for each count, even after a crash, and adds no runs" {
-  with_server(() => {
-    ann = sign_up("ann")
-    _ = save_set(ann, "Dhall", dhall)
-    _ = save_set(ann, "Late", late_miss)
-    fields = `"id":1,"task_set_id":2,"migration_cost":0,"min_processors":1,"max_processors":3,`
-      + `"max_ticks":10000000000000`
-
-    added = add_study(ann, 2)
-    expect added.status() == 201 and added.body == "\{{fields}}"
-    kill()
-    expect test_db.rows("select id from study where findings is null").size == 1
-    start([])
-
-    expect finished_study(ann, 1).body
-      == "\{{fields},\"rows\":{late_miss_rows},\"fewest_processors\":3}"
-    expect ann.get("/studies").json_at("items") == "[\{{fields}}]"
-    expect ann.get("/runs").int_at("items.size") == 0
-  })
-}
-
-test "a study keeps to its cost and its max_ticks" {
-  with_server(() => {
-    ann = sign_up("ann")
-    _ = save_set(ann, "Moving", [(4, 3, 4), (4, 3, 8), (2, 1, 2)])
-    unlimited = `{"migration_cost":2,"min_processors":2,"max_processors":2,"max_ticks":null}`
-    whole = finished_study(ann, ann.post("/task-sets/1/studies", unlimited).int_at("id"))
-    short = finished_study(ann, add_study(ann, 1, 2, 2, cost: 2, max_ticks: 15).int_at("id"))
-    expect whole.text_at("rows.0.verdict") == "misses" and whole.int_at("rows.0.ticks") == 16
-    expect short.text_at("rows.0.verdict") == "undecided" and short.int_at("rows.0.ticks") == 15
-    expect short.int_at("max_ticks") == 15 and short.json_at("fewest_processors") == "null"
-  })
-}
-
-test "a study is refused if a number is out of range, or it hasn't 1 to 8 counts" {
-  with_server(() => {
-    ann = sign_up("ann")
-    _ = save_set(ann, "Late", late_miss)
-    for (from, to) in [(3, 2), (1, 9), (0, 1), (256, 257)] {
-      expect add_study(ann, 1, from, to).status() == 400
-    }
-
-    for ticks in [0, 10_000_000_000_001] {
-      expect add_study(ann, 1, max_ticks: ticks).status() == 400
-    }
-
-    for cost in [-1, 1_000_000_001] { expect add_study(ann, 1, cost: cost).status() == 400 }
-    no_cost = `{"min_processors":1,"max_processors":1}`
-    unknown_field = `{"migration_cost":0,"min_processors":1,"max_processors":3,"ticks":5}`
-    for body in [no_cost, unknown_field] {
-      expect ann.post("/task-sets/1/studies", body).status() == 400
-    }
-
-    expect add_study(ann, 2).status() == 404
-    expect ann.get("/studies").int_at("items.size") == 0
-
-    expect add_study(ann, 1, 249, 256, cost: 1_000_000_000).status() == 201
-    expect finished_study(ann, 1).int_at("rows.size") == 8
-  })
-}
-
-test "a study is deleted by itself, or with its task set" {
-  with_server(() => {
-    ann = sign_up("ann")
-    for _ in 0..2 { _ = save_set(ann, "Late", late_miss) }
-    ids = [1, 1, 2, 2].map(set_id => add_study(ann, set_id).int_at("id"))
-
-    expect ann.delete("/studies/{ids[1]}").status() == 204
-    expect ann.delete("/studies/{ids[1]}").status() == 404
-    expect ann.get("/studies?task_set_id=1").int_at("items.size") == 1
-    expect ann.delete("/task-sets/2").status() == 204
-    for id in ids[1..] { expect ann.get("/studies/{id}").status() == 404 }
-    expect ann.get("/studies").int_at("items.size") == 1
-    expect finished_study(ann, ids[0]).json_at("rows") == late_miss_rows
-  })
-}
-
-test "whatever fails, a study that was accepted gets all of its rows" {
-  set_time_limit(120s)
-  with_server(() => {
-    ann = sign_up("ann")
-    _ = save_set(ann, "Late", late_miss)
-    reply = simulate(() => {
-      added = add_study(ann, 1)
-      wait(1s)  // The rows are computed and saved in this time.
-      added
-    })
-
-    expect becomes_true(10m, () => ann.get("/studies").status() == 200)
-    saved = ann.get("/studies")
-    expect saved.int_at("items.size") == 1 or reply.end is not :status(201)
-    for i in 0..saved.int_at("items.size") {
-      expect finished_study(ann, saved.int_at("items.{i}.id")).json_at("rows") == late_miss_rows
-    }
-  })
-}
-
-// ## Studies' pages
-
-test "the home page leads to a member's studies, newest first" {
-  with_server(() => {
-    ann = sign_up("ann")
-    _ = save_set(ann, "Dhall", dhall)
-    _ = save_set(ann, "<b>Late</b>", late_miss)
-    first = add_study(ann, 2, 2, 5, cost: 7).int_at("id")
-    second = add_study(ann, 1, 3, 3).int_at("id")
-    expect ann.get("/").contains(`href="/studies/page"`)
-
-    listed = ann.get("/studies/page").body.replace("\n", "")
-    expect text_between(listed, "<thead>", "</table>")
-      == "Study|Task set|Processors|Migration cost|Results|"
-        + "{second}|Dhall|3|0|Verdicts|{first}|&lt;b&gt;Late&lt;/b&gt;|2 to 5|7|Verdicts|"
-
-    newest = ann.get("/studies/page?limit=1")
-    expect newest.contains("/studies/{second}/page") and not newest.contains("/studies/{first}/")
-    older = ann.get((newest.body.cut_text("<a href='").1 else "").cut('\'').0)
-    expect older.contains("/studies/{first}/page") and not older.contains("/studies/{second}/")
-  })
-}
-
-test "a study's page has its rows, highlights its misses and explains each verdict" {
-  with_server(() => {
-    ann = sign_up("ann")
-    _ = save_set(ann, "<b>Late</b>", late_miss)
-    _ = finished_study(ann, add_study(ann, 1).int_at("id"))
-
-    page = ann.get("/studies/1/page")
-    expect page.header("content-type").starts_with("text/html")
-    expect page.body.contains("<h1>Study 1 of &lt;b&gt;Late&lt;/b&gt;</h1>")
-    expect text_between(page.body.replace("\n", ""), "<thead>", "</thead>")
-      == "Processors|Verdict|Ticks|Repeats from|Within the bound|Why it stopped|"
-    expect table_rows(page) == [
-      "1|misses|8||no|A deadline was missed|",
-      "2|misses|32||no|A deadline was missed|",
-      "3|schedulable|4|0|no|The schedule repeated|",
-    ]
-
-    expect page.contains("Fewest processors: <strong>3</strong>")
-    expect page.contains("<tr class='miss'><td>1<") and page.contains("<tr class='miss'><td>2<")
-    expect page.body.count("<tr class='miss'>") == 2 and not page.contains("being computed")
-    for (verdict, meaning) in [
-      ("misses", "A job misses its deadline"),
-      ("schedulable", "No deadline is ever missed"),
-      ("schedulable", "repeats forever"),
-      ("schedulable", "within the bound"),
-      ("overloaded", "one must be missed later"),
-      ("undecided", "hasn't repeated"),
-    ] {
-      expect text_between(page.body, "<dt><strong>{verdict}<", "</dd>").contains(meaning)
-    }
-  })
-}
-
-test "a study and its page agree on the rows that the bound settled" {
-  with_server(() => {
-    ann = sign_up("ann")
-    _ = save_set(ann, "Textbook", textbook)
-    found = finished_study(ann, add_study(ann, 1, 1, 4, max_ticks: 10_000).int_at("id"))
-    expect found.int_at("fewest_processors") == 3
-    expect found.json_at("rows.2")
-      == `{"processors":3,"verdict":"schedulable","ticks":10000,"repeats_from":null,`
-        + `"within_bound":true}`
-
-    page = ann.get("/studies/1/page")
-    expect page.contains("Fewest processors: <strong>3</strong>")
-    expect table_rows(page) == [
-      "1|misses|103||no|A deadline was missed|",
-      "2|undecided|10000||no|The limit came|",
-      "3|schedulable|10000||yes|The limit came, and the bound settled it|",
-      "4|schedulable|10000||yes|The limit came, and the bound settled it|",
-    ]
-  })
-}
-
-test "a row that repeated says so on its page, though it's within the bound" {
-  with_server(() => {
-    ann = sign_up("ann")
-    _ = save_set(ann, "Thirds", thirds)
-    _ = finished_study(ann, add_study(ann, 1, 1, 2, max_ticks: 3).int_at("id"))
-    expect table_rows(ann.get("/studies/1/page"))
-      == ["1|misses|3||no|A deadline was missed|", "2|schedulable|3|0|yes|The schedule repeated|"]
-  })
-}
-
-// A set then comes with the study that the lab saved for five thirds, before the bound could settle
-// a row.
-const create_older_study: Sql = """
-  create function add_older() returns trigger language plpgsql as $$ begin
-    insert into study
-      (member_id, task_set_id, migration_cost, min_processors, max_processors, max_ticks, findings)
-    values (new.member_id, new.id, 0, 2, 2, 2,
-      '[\{"processors":2,"verdict":"undecided","ticks":2,"repeats_from":null,"within_bound":true}]');
-    return null;
-  end $$;
-  create trigger older after insert on task_set for each row execute function add_older()
-  """
-
-test "an older study keeps its rows, and its page and its fewest processors agree with them" {
-  with_database([create_older_study], () => {
-    ann = sign_up("ann")
-    _ = save_set(ann, "Thirds", thirds)
-    newer = finished_study(ann, add_study(ann, 1, 2, 2, max_ticks: 2).int_at("id"))
-    expect newer.int_at("fewest_processors") == 2
-
-    older = ann.get("/studies/1")
-    expect older.text_at("rows.0.verdict") == "undecided"
-    expect older.json_at("fewest_processors") == "null"
-    page = ann.get("/studies/1/page")
-    expect table_rows(page) == ["2|undecided|2||yes|The limit came|"]
-    expect page.contains("Fewest processors: <strong>none</strong>")
-  })
-}
-
-// Returns the paragraph about the fewest processors, from a new study's page.
-fn fewest_on_page(member: TestClient, set_id: Int, from: Int, to: Int) -> Text {
-  id = add_study(member, set_id, from, to, max_ticks: 10_000).int_at("id")
-  _ = finished_study(member, id)
-  page = member.get("/studies/{id}/page").body
-  (page.cut_text("<p>Fewest processors: ").1 else "").cut_text("</p>").0
-}
-
-test "a study's page says when fewer processors may be enough, and why" {
-  with_server(() => {
-    ann = sign_up("ann")
-    _ = save_set(ann, "Light", [(10, 1, 10)])
-    expect fewest_on_page(ann, 1, 5, 8)
-      == "<strong>5</strong>. Fewer may be enough, since counts below 5 weren't tried."
-    expect ann.get("/studies/1").int_at("fewest_processors") == 5
-
-    _ = save_set(ann, "Textbook", textbook)
-    expect fewest_on_page(ann, 2, 1, 4)
-      == "<strong>3</strong>. Fewer may be enough, since a lower count is undecided."
-    expect fewest_on_page(ann, 2, 2, 4)
-      == "<strong>3</strong>. Fewer may be enough, since counts below 2 weren't tried and "
-        + "a lower count is undecided."
-
-    _ = save_set(ann, "Late", late_miss)
-    expect fewest_on_page(ann, 3, 1, 3) == "<strong>3</strong>."
-    expect fewest_on_page(ann, 3, 2, 2)
-      == "<strong>none</strong> of these counts was shown to be schedulable."
-  })
-}
-
-test "a study's page says so if no count is schedulable" {
-  with_server(() => {
-    ann = sign_up("ann")
-    _ = save_set(ann, "Thirds", thirds)
-    _ = finished_study(ann, add_study(ann, 1, 1, 2, cost: 7, max_ticks: 2).int_at("id"))
-
-    page = ann.get("/studies/1/page")
-    expect page.contains("On 1 to 2 processors,\nwith a migration cost of 7 ticks.")
-    expect page.contains("Fewest processors: <strong>none</strong>")
-    expect page.contains("The limit is 2 ticks,")
-    expect table_rows(page)
-      == ["1|overloaded|2||no|The limit came|", "2|undecided|2||yes|The limit came|"]
-    expect not page.contains("<tr class='miss'>")
-  })
-}
-
-test "a study's page has a note in place of its rows until they're computed" {
-  with_stuck_queues(() => {
-    ann = sign_up("ann")
-    _ = add_study(ann, save_set(ann, "Late", late_miss).int_at("id"))
-    page = ann.get("/studies/1/page")
-    expect page.status() == 200 and page.contains("Study 1 of Late")
-    expect page.contains("being computed") and not page.contains("Fewest")
-  })
-}
-
-// ## Query parameters
-
-fn expect_refused(reply: Reply, parameter: Str) {
-  expect reply.status() == 400
-  expect reply.text_at("field") == parameter and reply.text_at("error").contains(parameter)
-}
-
-test "a parameter that a route doesn't take is refused by name, and changes nothing" {
-  with_server(() => {
-    ann = sign_up("ann")
-    _ = add_run(ann, save_set(ann, "Dhall", dhall).int_at("id"))
-    _ = add_study(ann, 1)
-
-    expect_refused(ann.get("/task-sets?task_count=5"), "task_count")
-    expect_refused(ann.get("/runs?task_set=1"), "task_set")
-    expect_refused(ann.get("/runs/1/timeline?form=2"), "form")
-    expect_refused(ann.get("/runs/1/summary?from=2"), "from")
-    expect_refused(ann.get("/studies/1/page?x=1"), "x")
-    for id in [1, 999] {
-      expect_refused(sign_up("bo_{id}").get("/runs/{id}?x=1"), "x")
-    }
-
-    body = `{"processors":2,"migration_cost":0}`
-    expect_refused(ann.post("/task-sets/1/runs?hyperperiods=50", body), "hyperperiods")
-    expect_refused(ann.delete("/task-sets/1?x=1"), "x")
-    expect ann.get("/runs").int_at("items.size") == 1 and ann.get("/task-sets/1").status() == 200
-
-    expect ann.get("/?x=1").status() == 200 and ann.get("/healthz?x=1").status() == 200
-  })
-}
-
-test "a parameter is known by its decoded name, and a browser is told which one is wrong" {
-  with_server(() => {
-    ann = sign_up("ann")
-    for query in ["", "&", "%6Cimit=1&&sort=name", "filter=name+%3D+'a%26b=c?d'"] {
-      expect ann.get("/task-sets?{query}").status() == 200
-    }
-
-    expect ann.call("HEAD", "/task-sets?limit=1", "").status() == 200
-    expect ann.call("HEAD", "/task-sets?x=1", "").status() == 400
-    for query in ["x", "%78=1", "limit=1&x&y"] { expect_refused(ann.get("/runs?{query}"), "x") }
-    for query in ["=1", "%00=1", "%FF=1", "%=1", "limit;x=1", "x".repeat(3_000)[..]] {
-      expect ann.get("/runs?{query}").status() == 400
-    }
-
-    page = ann.with_header("accept", "text/html").get("/studies/page?%3Cb%3E=1")
-    expect page.status() == 400
-      and page.body.contains("&lt;b&gt;")
-      and not page.body.contains("<b>")
-  })
-}
-
-fn saved_ids() -> List<List<Text?>> {
-  test_db.rows("""
-    select 'set', id from task_set union all select 'run', id from run
-    union all select 'study', id from study order by 1, 2
-    """)
-}
-
-// Each name that some route takes, with a value that it accepts, and some that none does.
-const parameters: [(Str, Str)] = [
-  ("filter", "true"),
-  ("sort", "name"),
-  ("limit", "1"),
-  ("after", ""),
-  ("task_set_id", "1"),
-  ("from", "1"),
-  ("until", "2"),
-  ("id", "1"),
-  ("ticks", "1"),
-  ("Limit", "1"),
-  ("x", ""),
-]
-
-// This finds each route by itself. One that reads a parameter would refuse nonsense in it.
-test "no route for sets, runs or studies ignores a parameter, and no other route refuses one" {
-  with_server(() => {
-    ann = sign_up("ann")
-    _ = add_run(ann, save_set(ann, "Dhall", dhall).int_at("id"))
-    _ = add_study(ann, 1)
-
-    var taken = List<Text>()
-    for index, (method, pattern) in served_routes() {
-      path = pattern.replace(":id", "1")
-      if not ["/task-sets", "/runs", "/studies"].any(top => pattern.starts_with(top)) {
-        name = "member_{index}"
-        expect sign_up(name)
-          .call(method, "{path}?x=1", body_for(method, pattern, name))
-          .status() is 200 | 204
-        continue
-      }
-
-      (before, body) = (saved_ids(), body_for(method, pattern, "ann"))
-      for (name, value) in parameters {
-        expect ann.call(method, "{path}?{name}=non(sense", body).status() == 400
-        expect anonymous().call(method, "{path}?{name}={value}", body).status() == 401
-
-        reply = ann.call(method, "{path}?{name}={value}", body)
-        if reply.status() == 200 {
-          taken.push("{method} {pattern}?{name}")
-          expect_refused(ann.call(method, "{path}?{name}={value}&y=1", body), "y")
-        } else {
-          expect_refused(reply, name)
-        }
-      }
-
-      expect saved_ids() == before
-    }
-
-    expect taken.sorted() == [
-      "GET /runs/:id/misses.csv?from",
-      "GET /runs/:id/misses.csv?until",
-      "GET /runs/:id/timeline?from",
-      "GET /runs/:id/timeline?until",
-      "GET /runs?after",
-      "GET /runs?limit",
-      "GET /runs?task_set_id",
-      "GET /studies/page?after",
-      "GET /studies/page?limit",
-      "GET /studies?after",
-      "GET /studies?limit",
-      "GET /studies?task_set_id",
-      "GET /task-sets?after",
-      "GET /task-sets?filter",
-      "GET /task-sets?limit",
-      "GET /task-sets?sort",
-    ]
-  })
-}
 
 // ## Quotas
 

@@ -17,6 +17,12 @@ pub const migrating: [Times] = [(4, 2, 2), (20, 5, 6), (20, 4, 8)]
 // On two processors, this is clean for seven hyperperiods.
 pub const late_miss: [Times] = [(4, 3, 8), (4, 3, 8), (4, 3, 8)]
 
+// What a study of it finds on 1 to 3 processors, at no cost.
+pub const late_miss_rows: Text =
+  `[{"processors":1,"verdict":"misses","ticks":8,"repeats_from":null,"within_bound":false},`
+    + `{"processors":2,"verdict":"misses","ticks":32,"repeats_from":null,"within_bound":false},`
+    + `{"processors":3,"verdict":"schedulable","ticks":4,"repeats_from":0,"within_bound":false}]`
+
 // On two processors, this is exactly on the bound.
 pub const thirds: [Times] = [(3, 1, 3), (3, 1, 3), (3, 1, 3), (3, 1, 3), (3, 1, 3)]
 
