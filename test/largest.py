@@ -2,92 +2,45 @@
 """Runs the built server on the largest task set, and on the largest run of it."""
 import http.client
 import json
-import os
-import random
-import subprocess
-import time
 
-PORT = int(os.environ["PORT"])
-MAX_SIZE = 100_000_000
-headers = {"content-type": "application/json"}
+from lab import MAX_SIZE, Member, Server, largest_set, run_size
+
+# This misses its deadline at every tick.
+BEHIND = [(1, 2, 1)]
 
 
-def start():
-    log = open("server.log", "a")
-    process = subprocess.Popen([os.environ["PROGRAM"]], stdout=log, stderr=log)
-    for _ in range(600):
-        try:
-            if send("GET", "/healthz").status == 200:
-                return process
-        except ConnectionError:
-            time.sleep(0.1)
-    process.kill()
-    raise SystemExit("the server didn't start:\n" + open("server.log").read())
-
-
-def send(method, path, body=None):
-    connection = http.client.HTTPConnection("127.0.0.1", PORT, timeout=120)
-    connection.request(method, path, body and json.dumps(body, indent=4), headers)
-    return connection.getresponse()
-
-
-def expect(status, method, path, body=None):
-    reply = send(method, path, body)
-    assert reply.status == status, (path, reply.status, reply.read(500))
-    return reply
-
-
-def summary_of(run):
-    for _ in range(1200):
-        reply = send("GET", f"{run}/summary")
-        if reply.status == 200:
-            return json.load(reply)
-        assert reply.status == 202, reply.status
-        time.sleep(0.1)
-    raise SystemExit("the summary never came")
-
-
-def add_largest_run():
+def add_largest_run(member):
     """Returns the run's path and its length. It's a little overloaded, so it has every event."""
-    rng = random.Random(1)
-    periods = [rng.randrange(100_000_000, 1_000_000_000) for _ in range(1000)]
-    tasks = [{"period": p, "execution_time": p * 26 // 100, "deadline": p} for p in periods]
-    saved = json.load(expect(201, "POST", "/task-sets", {"name": "Largest", "tasks": tasks}))
-
+    times = largest_set(percent=26)
     ticks, too_many = 1, 10**13
     while ticks + 1 < too_many:
         middle = (ticks + too_many) // 2
-        fits = sum(-(-middle // p) for p in periods) * (1000 + 256) <= MAX_SIZE
+        fits = run_size(times, 256, middle) <= MAX_SIZE
         ticks, too_many = (middle, too_many) if fits else (ticks, middle)
 
-    path, setup = f"/task-sets/{saved['id']}/runs", {"processors": 256, "migration_cost": 1000}
-    expect(400, "POST", path, {**setup, "ticks": too_many})
-    run = json.load(expect(201, "POST", path, {**setup, "ticks": ticks}))
-    return f"/runs/{run['id']}", ticks
+    task_set = member.save_set("Largest", times)
+    member.expect_run_refused(task_set, 256, too_many, cost=1000)
+    return member.add_run(task_set, 256, ticks, cost=1000), ticks
 
 
-def add_swamped_run():
-    """Returns the path of a run that has millions of misses."""
-    tasks = [{"period": 4, "execution_time": 4, "deadline": 4}] * 3
-    saved = json.load(expect(201, "POST", "/task-sets", {"name": "Swamped", "tasks": tasks}))
-    setup = {"processors": 1, "migration_cost": 0, "ticks": 30_000_000}
-    run = json.load(expect(201, "POST", f"/task-sets/{saved['id']}/runs", setup))
-    return f"/runs/{run['id']}"
+def open_long_sheet(member):
+    """Returns a download of millions of misses, which goes on for as long as it's left unread."""
+    run = member.add_run(member.save_set("Swamped", [(4, 4, 4)] * 3), 1, 30_000_000)
+    return member.get(f"{run}/misses.csv")
 
 
-def add_long_backlog():
-    """Returns the path of a run that misses at each of 2 million ticks."""
-    tasks = [{"period": 1, "execution_time": 2, "deadline": 1}]
-    saved = json.load(expect(201, "POST", "/task-sets", {"name": "Behind", "tasks": tasks}))
-    setup = {"processors": 1, "migration_cost": 0, "ticks": 2_000_000}
-    run = json.load(expect(201, "POST", f"/task-sets/{saved['id']}/runs", setup))
-    return f"/runs/{run['id']}"
+def open_all_timelines(member, run):
+    """Returns as many of the run's timelines as a member may have open."""
+    # The page is over a gigabyte, so these only return if it's sent as it's computed.
+    pages = [member.get(f"{run}/timeline") for _ in range(4)]
+    assert all(b"<tr><td>0</td>" in page.read(300_000) for page in pages)
+    member.expect(429, "GET", f"{run}/timeline")
+    return pages
 
 
-def join(name):
-    headers.pop("cookie", None)
-    joined = expect(204, "POST", "/join", {"name": name, "password": f"{name}'s password"})
-    headers["cookie"] = joined.getheader("set-cookie").split(";")[0]
+def check_hanging_up_frees_a_place(member, run, pages):
+    pages.pop().close()
+    pages.append(member.wait_for(f"{run}/timeline", meanwhile=429, tries=100))
 
 
 def is_cut_short(reply):
@@ -99,50 +52,38 @@ def is_cut_short(reply):
     return False
 
 
-server = start()
-try:
-    # This download is left unread, so it's still being sent at the shutdown.
-    join("bo")
-    sheet = expect(200, "GET", f"{add_swamped_run()}/misses.csv")
+def check_shutdown_leaves_nothing_looking_whole(server, streams):
+    server.shut_down()
+    assert all(is_cut_short(stream) for stream in streams)
+    server.start()
 
-    join("ann")
-    run, ticks = add_largest_run()
 
-    # The page is over a gigabyte, so these only return if it's sent as it's computed.
-    pages = [expect(200, "GET", f"{run}/timeline") for _ in range(4)]
-    assert all(b"<tr><td>0</td>" in page.read(300_000) for page in pages)
-    expect(429, "GET", f"{run}/timeline")
-
-    # A reader who hangs up has that place again.
-    pages.pop().close()
-    for _ in range(100):
-        if (page := send("GET", f"{run}/timeline")).status != 429:
-            break
-        time.sleep(0.1)
-    assert page.status == 200, page.status
-    pages.append(page)
-
-    # A shutdown leaves no page or sheet looking whole, and loses no summary.
-    server.terminate()
-    assert server.wait(60) == 0
-    assert all(is_cut_short(page) for page in pages)
-    assert is_cut_short(sheet)
-    server = start()
-
+def check_results_agree(member, run, ticks):
     # These two have to simulate the whole run, and the page sends nothing for most of it.
-    last_rows = expect(200, "GET", f"{run}/timeline?from={ticks - 1000}")
-    misses = expect(200, "GET", f"{run}/misses.csv").read().splitlines()[1:]
+    last_rows = member.get(f"{run}/timeline?from={ticks - 1000}")
+    misses = member.get(f"{run}/misses.csv").read().splitlines()[1:]
     assert f"End of the timeline at tick {ticks},".encode() in last_rows.read()
 
-    summary = summary_of(run)
+    summary = json.load(member.wait_for(f"{run}/summary"))
     assert len(misses) == len(set(misses)) == summary["misses"] > 0
     assert summary["migrations"] > 0
     assert summary["work_ticks"] + summary["migration_ticks"] + summary["idle_ticks"] == 256 * ticks
 
-    # This run's whole sheet has more lines than Excel holds.
-    backlog = add_long_backlog()
-    for window in ["from=0&until=1000", "from=1999000"]:
-        assert len(expect(200, "GET", f"{backlog}/misses.csv?{window}").read().splitlines()) == 1001
-finally:
-    server.kill()
-    server.wait()
+
+def check_parts_of_a_sheet_too_long_for_excel(member):
+    run = member.add_run(member.save_set("Behind", BEHIND), 1, 2_000_000)
+    for part in ["from=0&until=1000", "from=1999000"]:
+        assert len(member.get(f"{run}/misses.csv?{part}").read().splitlines()) == 1001
+
+
+with Server() as server:
+    ann, bo = Member("ann"), Member("bo")
+    sheet = open_long_sheet(bo)
+    run, ticks = add_largest_run(ann)
+    pages = open_all_timelines(ann, run)
+    check_hanging_up_frees_a_place(ann, run, pages)
+
+    # The run's summary is still being computed, and the shutdown mustn't lose it.
+    check_shutdown_leaves_nothing_looking_whole(server, [*pages, sheet])
+    check_results_agree(ann, run, ticks)
+    check_parts_of_a_sheet_too_long_for_excel(ann)

@@ -57,6 +57,15 @@ test "a parameter is known by its decoded name, and a browser is told which one 
   })
 }
 
+test "a parameter that's given twice is refused by name" {
+  with_server(() => {
+    ann = sign_up("ann")
+    _ = add_run(ann, save_set(ann, "Dhall", dhall).int_at("id"), ticks: 10)
+    expect_refused(ann.get("/task-sets?limit=1&limit=2"), "limit")
+    expect_refused(ann.get("/runs/1/misses.csv?from=1&from=8"), "from")
+  })
+}
+
 fn saved_ids() -> List<List<Text?>> {
   test_db.rows("""
     select 'set', id from task_set union all select 'run', id from run

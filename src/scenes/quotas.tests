@@ -1,6 +1,7 @@
 // How many sets, runs and studies a member can have.
 import sql
 import tasks
+import server/scenarios { Reply }
 import ../main { with_database }
 import ../samples { dhall }
 import ./calls { add_run, add_study, save_set, sign_up }
@@ -34,5 +35,25 @@ test "when two requests want a member's last place for a set, a run or a study, 
     bo = sign_up("bo")
     first = save_set(bo, "First", dhall)
     expect first.status() == 201 and add_study(bo, first.int_at("id")).status() == 201
+  })
+}
+
+fn expect_over_quota(reply: Reply, code: Str, message: Str) {
+  expect reply.status() == 409
+  expect reply.text_at("code") == code and reply.text_at("error") == message
+}
+
+test "a member who is past a quota is told which one" {
+  with_database([create_filler], () => {
+    ann = sign_up("ann")
+    _ = save_set(ann, "Filler", dhall)
+    for last in [save_set(ann, "Last", dhall), add_run(ann, 1), add_study(ann, 1)] {
+      expect last.status() == 201
+    }
+
+    (set, run, study) = (save_set(ann, "Extra", dhall), add_run(ann, 1), add_study(ann, 1))
+    expect_over_quota(set, "too_many_sets", "You have too many task sets. Delete one first.")
+    expect_over_quota(run, "too_many_runs", "You have too many runs. Delete one first.")
+    expect_over_quota(study, "too_many_studies", "You have too many studies. Delete one first.")
   })
 }

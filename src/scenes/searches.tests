@@ -36,6 +36,20 @@ test "sets are found by utilization and by task count, in the order that's asked
   })
 }
 
+test "a null hyperperiod sorts as the longest, but isn't found as being over a number" {
+  with_server(() => {
+    ann = sign_up("ann")
+    _ = save_set(ann, "short", [(4, 1, 4)])
+    _ = save_set(ann, "long", [(1_000_000_000, 1, 1), (999_999_999, 1, 1)])
+    _ = save_set(ann, "middle", [(2_000, 1, 2_000)])
+
+    expect names_in(ann.get("/task-sets?sort=hyperperiod")) == ["short", "middle", "long"]
+    expect names_in(ann.get("/task-sets?sort=-hyperperiod")) == ["long", "middle", "short"]
+    expect names_in(search_for(ann, "hyperperiod = null")) == ["long"]
+    expect names_in(search_for(ann, "hyperperiod > 1000")) == ["middle"]
+  })
+}
+
 test "a search that makes no sense is refused" {
   with_server(() => {
     ann = sign_up("ann")

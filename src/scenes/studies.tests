@@ -84,6 +84,22 @@ test "a study is deleted by itself, or with its task set" {
   })
 }
 
+test "a retry adds one study, and gets the same reply even once its set is deleted" {
+  with_server(() => {
+    ann = sign_up("ann")
+    _ = save_set(ann, "Late", late_miss)
+    retrying = ann.with_header("idempotency-key", "k")
+    (first, second) = (add_study(retrying, 1), add_study(retrying, 1))
+    expect first.status() == 201 and second.status() == 201 and second.body == first.body
+    expect ann.get("/studies").int_at("items.size") == 1
+
+    expect ann.delete("/task-sets/1").status() == 204
+    third = add_study(retrying, 1)
+    expect third.status() == 201 and third.body == first.body
+    expect ann.get("/studies/{first.int_at("id")}").status() == 404
+  })
+}
+
 test "whatever fails, a study that was accepted gets all of its rows" {
   set_time_limit(120s)
   with_server(() => {

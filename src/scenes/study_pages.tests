@@ -152,6 +152,21 @@ test "a study's page says when fewer processors may be enough, and why" {
   })
 }
 
+test "a study of one tick on one processor repeats, and its page speaks in the singular" {
+  with_server(() => {
+    ann = sign_up("ann")
+    _ = save_set(ann, "One", [(1, 1, 1)])
+    found = finished_study(ann, add_study(ann, 1, 1, 1, cost: 1, max_ticks: 1).int_at("id"))
+    expect found.json_at("rows")
+      == `[{"processors":1,"verdict":"schedulable","ticks":1,"repeats_from":0,"within_bound":true}]`
+
+    page = ann.get("/studies/1/page")
+    expect page.contains("On 1 processor,") and page.contains("a migration cost of 1 tick.")
+    expect page.contains("The limit is 1 tick,")
+    expect page.contains("<p>Fewest processors: <strong>1</strong>.</p>")
+  })
+}
+
 test "a study's page says so if no count is schedulable" {
   with_server(() => {
     ann = sign_up("ann")

@@ -37,3 +37,12 @@ test "a task set has to have a name, and tasks whose numbers are in range" {
     expect save_set(ann, "Heaviest", List.filled(1_000, (1, 1_000_000_000, 1))).status() == 201
   })
 }
+
+test "a set's name can have 100 characters, however many bytes they take" {
+  with_server(() => {
+    ann = sign_up("ann")
+    expect save_set(ann, "é".repeat(100), dhall).status() == 201
+    refusal = save_set(ann, "é".repeat(101), dhall)
+    expect refusal.status() == 400 and refusal.text_at("field") == "name"
+  })
+}

@@ -1,4 +1,5 @@
 // A run's timeline, as a page.
+import server/scenarios { TestClient }
 import ../main { with_server }
 import ../samples { dhall, migrating }
 import ./calls { add_run, save_set, sign_up }
@@ -53,6 +54,35 @@ test "a timeline's head says which run it is, and what each column holds" {
       == "From|Until|P1|P2|P3|Migrations|Deadline misses|"
     expect text_between(ann.get("/").body.replace("\n", ""), "<thead>", "<a ")
       == "Run|Task set|Processors|Migration cost|Ticks|Results|1|Moving|3|7|12|"
+  })
+}
+
+// Returns the page for a run of this many tasks that are all alike.
+fn timeline_of_many(member: TestClient, count: Size) -> Text {
+  set_id = save_set(member, "Many", List.filled(count, (20, 1, 20))).int_at("id")
+  member.get("/runs/{add_run(member, set_id, processors: 1).int_at("id")}/timeline").body
+}
+
+test "a timeline's table of tasks starts open if it has up to ten" {
+  with_server(() => {
+    ann = sign_up("ann")
+    expect timeline_of_many(ann, 10).contains(`<details open=""><summary>10 tasks`)
+    expect timeline_of_many(ann, 11).contains("<details ><summary>11 tasks")
+  })
+}
+
+// Returns the background that the page's style gives a task in its table of tasks.
+fn color_of(page: Str, task: Int) -> Text {
+  class = page.cut_text("\">T{task}</td>").0.cut_last('"').1 else panic("the task has a class")
+  rule = page.cut_text(".{class} \{ background: ").1 else panic("the class has a color")
+  rule.cut(';').0
+}
+
+test "a timeline's first eight tasks have different colors, and the ninth has the first's" {
+  with_server(() => {
+    page = timeline_of_many(sign_up("ann"), 10)
+    expect Set.of(List.filled_by(8, i => color_of(page, i + 1))).size == 8
+    expect color_of(page, 9) == color_of(page, 1)
   })
 }
 

@@ -61,6 +61,7 @@ test "waiting studies and summaries share a limit, and a deleted study stops cou
     ids = pile_up(ann, 1, studies: 97)
     waiting = ann.get("/studies/{ids[96]}")
     expect waiting.status() == 202 and waiting.body == ann.get("/runs/1/summary").body
+    expect waiting.body == `{"status":"computing"}`
 
     (run, study) = tasks.all(() => add_wide_run(ann, 2).status(), () => add_study(ann, 2).status())
     expect [run, study].sorted() == [201, 429]
