@@ -9,6 +9,7 @@ import server/owned
 import server/row
 import server/verbs { Verbs }
 import ./access
+import ./background { RowQueue, SummaryQueue }
 import ./dispatch { ProcessorCount }
 import ./progress { MigrationCost }
 import ./saved_sets
@@ -144,6 +145,6 @@ fn show(member: SignedIn<Text>, edit tx: Tx, id: Int) -> Run {
 
 fn delete(member: SignedIn<Text>, edit tx: Tx, id: Int) {
   runs = access.runs(member.owner())
-  summaries.cancel(member.owner(), edit tx, runs.read_only().where("id = {id}"))
+  SummaryQueue {}.cancel_jobs(member.owner(), edit tx, runs.read_only().where("id = {id}"))
   tx.must_change("delete from {runs} where id = {id}")
 }

@@ -9,8 +9,7 @@ import server/row
 import server/row_ids { Id }
 import server/verbs { Verbs }
 import ./access { TaskSets }
-import ./studies
-import ./summaries
+import ./background { RowQueue, StudyQueue, SummaryQueue }
 import ./task_set { RunTicks, Tasks, Utilization }
 
 const max_sets_per_member = 10_000
@@ -62,8 +61,8 @@ fn show(member: SignedIn<Text>, edit tx: Tx, id: Int) -> SavedSet {
 
 fn delete(member: SignedIn<Text>, edit tx: Tx, id: Int) {
   its_runs = access.runs(member.owner()).read_only().where("task_set_id = {id}")
-  summaries.cancel(member.owner(), edit tx, its_runs)
+  SummaryQueue {}.cancel_jobs(member.owner(), edit tx, its_runs)
   its_studies = access.studies(member.owner()).read_only().where("task_set_id = {id}")
-  studies.cancel(member.owner(), edit tx, its_studies)
+  StudyQueue {}.cancel_jobs(member.owner(), edit tx, its_studies)
   tx.must_change("delete from {access.task_sets(member.owner())} where id = {id}")
 }

@@ -8,17 +8,17 @@ import server/auth
 import server/db { Page, Tx }
 import server/http { Created, SignedIn }
 import server/jobs
-import server/jobs_sql
+import server/jobs_sql { Queue }
 import server/owned
 import server/row
 import server/verbs { Verbs }
-import ./access { Studies }
+import ./access
+import ./background { RowQueue, StudyQueue }
 import ./dispatch { ProcessorCount }
 import ./progress { MigrationCost }
 import ./saved_sets
 import ./study { Study, StudyRow }
 import ./task_set { RunTicks, Tasks }
-import ./waiting
 
 const max_studies_per_member = 1_000
 const max_counts = 8
@@ -29,14 +29,6 @@ pub fn add_routes(edit router: http.Router<Text>) {
   router.query("GET /studies/:id", show)
   router.change("DELETE /studies/:id", delete)
   router.background(work)
-}
-
-// Each job holds a study's id. A study can take minutes, so summaries have a queue of their own.
-data Waiting {}
-
-Waiting is jobs_sql.Queue<auth.Owner> {
-  name = "studies"
-  Value = Int
 }
 
 data NewStudy is Json {
@@ -58,7 +50,8 @@ fn add(member: SignedIn<Text>, edit tx: Tx, id: Int, new: NewStudy) -> Created<S
     fail error.conflict("You have too many studies. Delete one first.", code: "too_many_studies")
   }
 
-  waiting.check_room(member.owner(), edit tx)
+  // This comes before the insert, so that a study that's refused uses up no id.
+  background.check_room(member.owner(), edit tx)
   added = row.required(tx.execute_one<Study>("""
     insert into {studies} (task_set_id, migration_cost, min_processors, max_processors, max_ticks)
     values ({id}, {new.migration_cost}, {new.min_processors}, {new.max_processors},
@@ -66,23 +59,8 @@ fn add(member: SignedIn<Text>, edit tx: Tx, id: Int, new: NewStudy) -> Created<S
     returning *
     """))
 
-  // This is in the same transaction, so that a crash can't lose the study's rows.
-  job_id = Waiting {}.add_and_get_id(edit tx, member.owner(), added.id)
-  tx.execute("update {studies} set job = {job_id} where id = {added.id}")
+  StudyQueue {}.add_job(member.owner(), edit tx, added.id)
   Created(added)
-}
-
-pub fn count_waiting(member: auth.Owner, edit tx: Tx) -> Int {
-  Waiting {}.count_for(edit tx, member)
-}
-
-// Call this before these studies are deleted, so that they no longer count as waiting.
-pub fn cancel(member: auth.Owner, edit tx: Tx, deleted: sql.Rows<Studies>) {
-  for job_id in tx.all<Text>(
-    "select job from {deleted} where findings is null and job is not null"
-  ) {
-    Waiting {}.cancel(edit tx, member, job_id)
-  }
 }
 
 // Most studies are over in a moment, and some take minutes. There's room for several members', so
@@ -97,7 +75,7 @@ fn work() {
     limits: tasks.Limits { cpu: :total(2h) },
   }
 
-  Waiting {}.run(:exact, compute, save, options)
+  StudyQueue {}.run(:exact, compute, save, options)
 }
 
 // Returns none if the study has been deleted.
@@ -144,7 +122,7 @@ Finished is Json { writes_null = true }
 
 fn show(member: SignedIn<Text>, edit tx: Tx, id: Int) -> http.Response {
   stored = find(edit tx, member.owner(), id)
-  findings = stored.findings else return http.json(202, `{"status":"computing"}`)
+  findings = stored.findings else return background.still_computing()
   http.json(200, json.encode(Finished {
     study: format.Flat(stored.study),
     rows: findings.value,
@@ -154,6 +132,6 @@ fn show(member: SignedIn<Text>, edit tx: Tx, id: Int) -> http.Response {
 
 fn delete(member: SignedIn<Text>, edit tx: Tx, id: Int) {
   studies = access.studies(member.owner())
-  cancel(member.owner(), edit tx, studies.read_only().where("id = {id}"))
+  StudyQueue {}.cancel_jobs(member.owner(), edit tx, studies.read_only().where("id = {id}"))
   tx.must_change("delete from {studies} where id = {id}")
 }

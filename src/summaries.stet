@@ -7,14 +7,14 @@ import server/auth
 import server/db { Tx }
 import server/http { SignedIn }
 import server/jobs
-import server/jobs_sql
+import server/jobs_sql { Queue }
 import server/verbs { Verbs }
-import ./access { Runs }
+import ./access
+import ./background { RowQueue, SummaryQueue }
 import ./pacing { PacedRun }
 import ./runs
 import ./simulation { Setup }
 import ./summary { Summary }
-import ./waiting
 
 // A run of this size takes some milliseconds.
 const max_size_at_once = 100_000
@@ -22,14 +22,6 @@ const max_size_at_once = 100_000
 pub fn add_routes(edit router: http.Router<Text>) {
   router.query("GET /runs/:id/summary", show)
   router.background(work)
-}
-
-// Each job holds a run's id.
-data Waiting {}
-
-Waiting is jobs_sql.Queue<auth.Owner> {
-  name = "summaries"
-  Value = Int
 }
 
 // Call this in the transaction that adds the run, so that a crash can't lose its summary.
@@ -50,22 +42,8 @@ pub fn begin(member: auth.Owner, edit tx: Tx, run_id: Int, setup: Setup) {
 fn enqueue(member: auth.Owner, edit tx: Tx, run_id: Int) {
   claim if succeeds { jobs_sql.Queue.add_and_get_id returned _ }
 
-  waiting.check_room(member, edit tx)
-  job_id = Waiting {}.add_and_get_id(edit tx, member, run_id)
-  tx.execute("update {access.runs(member)} set summary_job = {job_id} where id = {run_id}")
-}
-
-pub fn count_waiting(member: auth.Owner, edit tx: Tx) -> Int {
-  Waiting {}.count_for(edit tx, member)
-}
-
-// Call this before these runs are deleted, so that they no longer count as waiting.
-pub fn cancel(member: auth.Owner, edit tx: Tx, deleted: sql.Rows<Runs>) {
-  job_ids = tx.all<Text>(
-    "select summary_job from {deleted} where summary is null and summary_job is not null"
-  )
-
-  for job_id in job_ids { Waiting {}.cancel(edit tx, member, job_id) }
+  background.check_room(member, edit tx)
+  SummaryQueue {}.add_job(member, edit tx, run_id)
 }
 
 // The jobs only compute, so more at once wouldn't finish sooner. There's room for two so that one
@@ -79,7 +57,7 @@ fn work() {
     limits: tasks.Limits { cpu: :total(10m) },
   }
 
-  Waiting {}.run(:exact, compute, save, options)
+  SummaryQueue {}.run(:exact, compute, save, options)
 }
 
 // Returns none if the run has been deleted.
@@ -117,6 +95,6 @@ data Stored is Row { id: Int, summary: json.AsText<Summary>? }
 
 fn show(member: SignedIn<Text>, edit tx: Tx, id: Int) -> http.Response {
   stored = error.found(tx.find<Stored>(access.runs(member.owner()), id))
-  totals = stored.summary else return http.json(202, `{"status":"computing"}`)
+  totals = stored.summary else return background.still_computing()
   http.json(200, json.encode(totals.value))
 }
