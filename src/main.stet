@@ -19,9 +19,9 @@ import ./queries
 import ./runs
 import ./saved_sets
 import ./search
-import ./studies
 import ./study_pages
-import ./summaries
+import ./study_routes
+import ./summary_routes
 import ./timeline_page
 
 fn add_routes(edit router: http.Router<Text>) {
@@ -30,10 +30,10 @@ fn add_routes(edit router: http.Router<Text>) {
   saved_sets.add_routes(edit router)
   search.add_routes(edit router)
   runs.add_routes(edit router)
-  summaries.add_routes(edit router)
+  summary_routes.add_routes(edit router)
   timeline_page.add_routes(edit router)
   miss_sheet.add_routes(edit router)
-  studies.add_routes(edit router)
+  study_routes.add_routes(edit router)
   study_pages.add_routes(edit router)
   router.health("/healthz", () => true)
 }

@@ -14,7 +14,7 @@ import ./dispatch { ProcessorCount }
 import ./progress { MigrationCost }
 import ./saved_sets
 import ./simulation { Setup }
-import ./summaries
+import ./summary_jobs
 import ./task_set { RunTicks }
 
 const max_runs_per_member = 10_000
@@ -83,7 +83,7 @@ pub fn longest_accepted(setup: Setup) -> RunTicks {
 
 fn add(member: SignedIn<Text>, edit tx: Tx, id: Int, new: NewRun) -> Created<Run> {
   claim if succeeds {
-    any summaries.begin(_, _, run_id, _) returned _ { run_id == result.value.id }
+    any summary_jobs.begin(_, _, run_id, _) returned _ { run_id == result.value.id }
   }
 
   saved = saved_sets.find(edit tx, member.owner(), id)
@@ -111,7 +111,7 @@ fn add(member: SignedIn<Text>, edit tx: Tx, id: Int, new: NewRun) -> Created<Run
     returning *
     """))
 
-  summaries.begin(member.owner(), edit tx, run.id, setup)
+  summary_jobs.begin(member.owner(), edit tx, run.id, setup)
   Created(run)
 }
 

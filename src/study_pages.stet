@@ -9,8 +9,8 @@ import server/verbs { Verbs }
 import ./access
 import ./layout
 import ./saved_sets
-import ./studies
 import ./study { Study, StudyRow }
+import ./study_routes
 import ./verdict { Verdict }
 
 pub fn add_routes(edit router: http.Router<Text>) {
@@ -56,7 +56,7 @@ fn counts(asked: Study) -> Text {
 }
 
 fn show(member: SignedIn<Text>, edit tx: Tx, id: Int) -> Response {
-  stored = studies.find(edit tx, member.owner(), id)
+  stored = study_routes.find(edit tx, member.owner(), id)
   asked = stored.study
   name = saved_sets.find(edit tx, member.owner(), asked.task_set_id).name
   results: Html = if stored.findings is some(rows) {

@@ -1,14 +1,11 @@
-// The routes for studies, and the queue that computes their rows.
+// The routes for studies.
 import error
 import format
 import json { Json }
 import sql { Row }
-import tasks
 import server/auth
 import server/db { Page, Tx }
 import server/http { Created, SignedIn }
-import server/jobs
-import server/jobs_sql { Queue }
 import server/owned
 import server/row
 import server/verbs { Verbs }
@@ -18,7 +15,8 @@ import ./dispatch { ProcessorCount }
 import ./progress { MigrationCost }
 import ./saved_sets
 import ./study { Study, StudyRow }
-import ./task_set { RunTicks, Tasks }
+import ./study_jobs
+import ./task_set { RunTicks }
 
 const max_studies_per_member = 1_000
 const max_counts = 8
@@ -28,7 +26,7 @@ pub fn add_routes(edit router: http.Router<Text>) {
   router.read("GET /studies", list)
   router.query("GET /studies/:id", show)
   router.change("DELETE /studies/:id", delete)
-  router.background(work)
+  router.background(study_jobs.work)
 }
 
 data NewStudy is Json {
@@ -61,39 +59,6 @@ fn add(member: SignedIn<Text>, edit tx: Tx, id: Int, new: NewStudy) -> Created<S
 
   StudyQueue {}.add_job(member.owner(), edit tx, added.id)
   Created(added)
-}
-
-// Most studies are over in a moment, and some take minutes. There's room for several members', so
-// that a few long ones don't keep the rest waiting. A study has up to eight rows, and a row may go
-// through the largest run four times, which is some 15 minutes in all.
-fn work() {
-  options = jobs.Options {
-    give_up: :not_ever,
-    max_concurrent: 4,
-    max_concurrent_per_owner: 1,
-    try_timeout: 12h,
-    limits: tasks.Limits { cpu: :total(2h) },
-  }
-
-  StudyQueue {}.run(:exact, compute, save, options)
-}
-
-// Returns none if the study has been deleted.
-fn compute(member: auth.Owner, job: jobs.Job<Int>) -> List<StudyRow>? {
-  opened = try db.snapshot(tx => open(edit tx, member, job.value))
-  opened.study.rows(opened.tasks)
-}
-
-fn save(member: auth.Owner, edit tx: Tx, id: Int, computed: List<StudyRow>?) {
-  rows = computed else return
-  tx.execute("update {access.studies(member)} set findings = {json.AsText(rows)} where id = {id}")
-}
-
-data Opened { study: Study, tasks: Tasks }
-
-fn open(edit tx: Tx, member: auth.Owner, id: Int) -> Opened? {
-  found = try tx.find<Study>(access.studies(member), id)
-  Opened { study: found, tasks: saved_sets.find(edit tx, member, found.task_set_id).tasks.value }
 }
 
 data Filter is http.Query { task_set_id: Int? = none }

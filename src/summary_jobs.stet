@@ -1,14 +1,10 @@
 // Works out each run's summary, at once if the run is small, and otherwise in the background.
-import error
 import json
-import sql { Row }
 import tasks
 import server/auth
 import server/db { Tx }
-import server/http { SignedIn }
 import server/jobs
 import server/jobs_sql { Queue }
-import server/verbs { Verbs }
 import ./access
 import ./background { RowQueue, SummaryQueue }
 import ./pacing { PacedRun }
@@ -18,11 +14,6 @@ import ./summary { Summary }
 
 // A run of this size takes some milliseconds.
 const max_size_at_once = 100_000
-
-pub fn add_routes(edit router: http.Router<Text>) {
-  router.query("GET /runs/:id/summary", show)
-  router.background(work)
-}
 
 // Call this in the transaction that adds the run, so that a crash can't lose its summary.
 pub fn begin(member: auth.Owner, edit tx: Tx, run_id: Int, setup: Setup) {
@@ -48,7 +39,7 @@ fn enqueue(member: auth.Owner, edit tx: Tx, run_id: Int) {
 
 // The jobs only compute, so more at once wouldn't finish sooner. There's room for two so that one
 // member's long runs don't keep another's waiting.
-fn work() {
+pub fn work() {
   options = jobs.Options {
     give_up: :not_ever,
     max_concurrent: 2,
@@ -89,12 +80,4 @@ fn summarize_paced(setup: Setup) -> Summary {
 fn save(member: auth.Owner, edit tx: Tx, run_id: Int, computed: Summary?) {
   totals = computed else return
   tx.execute("update {access.runs(member)} set summary = {json.AsText(totals)} where id = {run_id}")
-}
-
-data Stored is Row { id: Int, summary: json.AsText<Summary>? }
-
-fn show(member: SignedIn<Text>, edit tx: Tx, id: Int) -> http.Response {
-  stored = error.found(tx.find<Stored>(access.runs(member.owner()), id))
-  totals = stored.summary else return background.still_computing()
-  http.json(200, json.encode(totals.value))
 }
