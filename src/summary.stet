@@ -1,5 +1,8 @@
 // Adds up a run's statistics, a span at a time.
+part summary_terms
+
 import json { Json }
+import ./pacing { Pacer }
 import ./progress { TaskState, release_of }
 import ./schedule { misses_in }
 import ./simulation { Setup, Simulation, Span, finishes_late }
@@ -39,78 +42,40 @@ pub Summary is Json {
   writes_null = true
 }
 
-// Whether a summary has the misses and migrations of these spans, and all of their processor ticks.
-pub spec fn Summary.adds_up(self, setup: Setup, spans: [Span]) -> Bool {
-  @misses == misses_in(spans).size
-    and @first_miss_tick == misses_in(spans).first()?.tick
-    and @tasks.size == setup.tasks.size
-    and (every i, task in @tasks {
-      task.misses == misses_in(spans).count(miss => miss.id.task == i + 1)
-    })
-    and @migrations == spans.sum(span => span.turns.count(turn => turn.moved_from is not none))
-    and @processor_ticks() == setup.processors * schedule.end_of(spans)
+// This holds up its core until it's done, so it's only for a small run.
+pub fn summarize(setup: Setup) -> Summary {
+  claim result.is_for_whole_run(setup)
+
+  add_up(setup, () => {})
 }
 
-// What adding one span does to those figures.
-pub spec fn Summary.is_sum_of(self, before: Summary, setup: Setup, span: Span) -> Bool {
-  @misses == before.misses + span.misses.size
-    and @first_miss_tick == (before.first_miss_tick else span.misses.first()?.tick)
-    and @tasks.size == before.tasks.size
-    and (every i, task in @tasks {
-      task.misses == before.tasks[i].misses + span.misses.count(miss => miss.id.task == i + 1)
-        and task.looks_late() == (before.tasks[i].looks_late() or finishes_late(setup, span, i))
-    })
-    and @migrations == before.migrations + span.turns.count(turn => turn.moved_from is not none)
-    and @processor_ticks() == before.processor_ticks() + setup.processors * (span.end - span.start)
+// This lets other tasks run as it goes, and fails if it's canceled.
+pub fn summarize_paced(setup: Setup) -> Summary {
+  claim if succeeds { result.is_for_whole_run(setup) }
+
+  var pacer = Pacer(setup)
+  add_up(setup, () => pacer.pace())
 }
 
-pub spec fn Summary.processor_ticks(self) -> Int { @work_ticks + @migration_ticks + @idle_ticks }
+fn add_up<E>(setup: Setup, pace: fn() fails E) -> Summary fails E {
+  claim if succeeds { result.is_for_whole_run(setup) }
 
-pub proof fn still_adds_up(before: Summary, after: Summary, setup: Setup, spans: [Span]) {
-  require spans.size > 0 and schedule.is_schedule(setup, spans)
-  require before.adds_up(setup, spans[..spans.size - 1])
-    and after.is_sum_of(before, setup, spans[spans.size - 1])
+  var summary = Summary(setup), simulation = Simulation(setup)
+  while simulation.next() is some(span) {
+    invariant summary.keeps_up_with(simulation)
 
-  claim after.adds_up(setup, spans)
-}
-
-spec data Simulated { spans: List<Span> }
-
-pub spec fn Summary.is_for_whole_run(self, setup: Setup) -> Bool {
-  @shows_who_is_late() and any run: Simulated {
-    schedule.is_whole_run(setup, run.spans) and @adds_up(setup, run.spans)
+    pace()
+    spec before = summary
+    summary.add(setup, span)
+    proof still_adds_up(before, summary, setup, simulation.spans)
   }
-}
 
-// A task that missed never looks on time, and one that didn't never looks late.
-pub spec fn Summary.shows_who_is_late(self) -> Bool {
-  every task in @tasks { task.looks_late() == (task.misses > 0) }
-}
-
-pub spec fn TaskSummary.looks_late(self) -> Bool { @worst_tardiness is some(ticks) and ticks > 0 }
-
-// Partway through a run, a task that missed either looks late already or still has a late job.
-pub spec fn Summary.keeps_up_with(self, simulation: Simulation) -> Bool {
-  every i, task in @tasks {
-    (task.misses > 0) == (task.looks_late() or simulation.is_late(i))
-  }
-}
-
-pub proof fn still_keeps_up(
-  before: Summary,
-  after: Summary,
-  earlier: Simulation,
-  later: Simulation,
-  span: Span,
-) {
-  require before.keeps_up_with(earlier) and before.adds_up(later.setup, earlier.spans)
-  require after.is_sum_of(before, later.setup, span) and later.follows_late_jobs(earlier, span)
-
-  claim after.keeps_up_with(later)
+  summary.add_unfinished(setup, simulation.state())
+  summary
 }
 
 // Returns the summary that the run's first span is added to.
-pub fn Summary.new(setup: Setup) -> Summary {
+fn Summary.new(setup: Setup) -> Summary {
   claim result.adds_up(setup, []) and every task in result.tasks { not task.looks_late() }
 
   tasks = List.filled_by(setup.tasks.size, index => TaskSummary {
@@ -121,7 +86,7 @@ pub fn Summary.new(setup: Setup) -> Summary {
   Summary { jobs_released: tasks.sum(task => task.jobs_released), tasks }
 }
 
-pub fn Summary.add(edit self, setup: Setup, span: Span) {
+fn Summary.add(edit self, setup: Setup, span: Span) {
   claim @is_sum_of(old self, setup, span)
 
   length = span.end - span.start
@@ -156,7 +121,7 @@ pub fn Summary.add(edit self, setup: Setup, span: Span) {
 }
 
 // Call this at the run's end. It takes each late job to finish as early as it could.
-pub fn Summary.add_unfinished(edit self, setup: Setup, state: [TaskState]) {
+fn Summary.add_unfinished(edit self, setup: Setup, state: [TaskState]) {
   proved require state.size == @tasks.size == setup.tasks.size
   proved require every job in state { job.work_left > 0 and job.owed >= 0 }
 
@@ -179,20 +144,4 @@ fn TaskSummary.add_response(edit self, task: Task, response_time: Int) {
   tardiness = max(response_time - task.deadline, 0)
   @worst_response_time = max(response_time, @worst_response_time else response_time)
   @worst_tardiness = max(tardiness, @worst_tardiness else tardiness)
-}
-
-pub fn summarize(setup: Setup) -> Summary {
-  claim result.is_for_whole_run(setup)
-
-  var summary = Summary(setup), simulation = Simulation(setup)
-  while simulation.next() is some(span) {
-    invariant summary.keeps_up_with(simulation)
-
-    spec before = summary
-    summary.add(setup, span)
-    proof still_adds_up(before, summary, setup, simulation.spans)
-  }
-
-  summary.add_unfinished(setup, simulation.state())
-  summary
 }

@@ -6,7 +6,10 @@ test "a summary has the model's totals" (run: SmallRun) {
 }
 
 test "a summary has the model's totals where jobs often migrate" {
-  for setup in model.busy_runs() { expect summarize(setup) == model.summary_of(setup) }
+  for setup in model.busy_runs() {
+    expected = model.summary_of(setup)
+    expect summarize(setup) == expected and summarize_paced(setup) == expected
+  }
 }
 
 // ## Worst times

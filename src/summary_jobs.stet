@@ -7,7 +7,6 @@ import server/jobs
 import server/jobs_sql { Queue }
 import ./access
 import ./background { RowQueue, SummaryQueue }
-import ./pacing { PacedRun }
 import ./runs
 import ./simulation { Setup }
 import ./summary { Summary }
@@ -54,27 +53,7 @@ pub fn work() {
 // Returns none if the run has been deleted.
 fn compute(member: auth.Owner, job: jobs.Job<Int>) -> Summary? {
   run = try db.snapshot(tx => runs.open(edit tx, member, job.value))
-  summarize_paced(run.setup)
-}
-
-fn summarize_paced(setup: Setup) -> Summary {
-  claim if succeeds { result.is_for_whole_run(setup) }
-
-  var totals = Summary(setup), paced = PacedRun(setup)
-  spec var earlier = paced.simulation
-  while paced.next() is some(span) {
-    invariant paced.simulation.setup == setup and totals.adds_up(setup, paced.simulation.spans)
-    invariant totals.keeps_up_with(paced.simulation) and identical(earlier, paced.simulation)
-
-    spec before = totals
-    totals.add(setup, span)
-    proof summary.still_adds_up(before, totals, setup, paced.simulation.spans)
-    proof summary.still_keeps_up(before, totals, earlier, paced.simulation, span)
-    spec earlier = paced.simulation
-  }
-
-  totals.add_unfinished(setup, paced.simulation.state())
-  totals
+  summary.summarize_paced(run.setup)
 }
 
 fn save(member: auth.Owner, edit tx: Tx, run_id: Int, computed: Summary?) {

@@ -4,6 +4,7 @@ import tasks
 import server/scenarios { TestClient, becomes_true, kill, start, wait }
 import server/test_db
 import ../main { with_server }
+import ../model
 import ../samples { dhall }
 import ../simulation { Setup }
 import ../summary { Summary }
@@ -91,7 +92,7 @@ test "whatever fails, a run that was accepted gets the whole of its summary" {
     for i in 0..saved.int_at("items.size") {
       path = "/runs/{saved.int_at("items.{i}.id")}/summary"
       expect becomes_true(2h, () => ann.get(path).status() == 200)
-      expect json.decode<Summary>(ann.get(path).body) == summary.summarize(setup)
+      expect json.decode<Summary>(ann.get(path).body) == model.summary_of(setup)
     }
   })
 }
