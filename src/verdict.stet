@@ -1,17 +1,15 @@
-// Settles whether a set is schedulable, by following its schedule until it misses or repeats. If
-// the limit comes first, the Goossens–Funk–Baruah bound may still settle it.
-//
-// A backlog can grow for millions of hyperperiods, so this keeps just a few states, and simulates
-// again to get back the others.
+// Settles whether a set is schedulable on some number of processors, in four steps:
+// 1. If the hyperperiod is within the limit, follow the schedule to its first miss or repeat.
+// 2. See whether the Goossens–Funk–Baruah bound shows that it never misses.
+// 3. If the schedule hasn't been followed yet, follow it to its first miss.
+// 4. Having reached the limit, say whether the set is overloaded.
 import json { Json }
-import ./every_run { first_misses_at, has_no_miss_by, has_state_at, never_misses, repeats }
+import ./every_run { first_misses_at, has_no_miss_by, never_misses, repeats }
+import ./follow { Repeat }
 import ./free_moves
 import ./gfb
-import ./pacing { PacedRun }
-import ./progress { TaskState }
-import ./schedule { end_of, misses_in }
 import ./simulation { Setup, Simulation }
-import ./task_set { Tasks }
+import ./task_set { RunTicks }
 
 pub type Verdict = misses | schedulable | overloaded | undecided
 pub Verdict is Json
@@ -27,9 +25,6 @@ pub spec fn is_true_of(setup: Setup, verdict: Verdict, ticks: Int) -> Bool {
     :overloaded | :undecided => has_no_miss_by(setup, ticks)
   }
 }
-
-// Two ticks that have the same state.
-data Repeat { from: Int, to: Int }
 
 // Looks as far as `setup.ticks`, and that tick counts.
 pub fn judge(setup: Setup) -> Outcome {
@@ -53,41 +48,26 @@ pub fn judge(setup: Setup) -> Outcome {
   spec may_repeat = task_set.hyperperiod(setup.tasks) is some(length) and length <= setup.ticks
   claim if is_settled_by_bound(setup) and not may_repeat { Simulation.new never called }
 
-  // A hyperperiod that's none is longer than any run, so none of its multiples is reached.
-  hyperperiod = task_set.hyperperiod(setup.tasks) else (task_set.max_run_ticks + 1)
-  if hyperperiod > setup.ticks and is_settled_by_bound(setup) {
-    return Outcome { verdict: :schedulable, ticks: setup.ticks }
-  }
-
-  var run = PacedRun(setup), watch = Watch(setup.tasks, run.simulation.state())
-  while run.simulation.now() + hyperperiod <= setup.ticks {
-    // Nothing has missed so far, and the mark is a state that every such run passes through.
-    invariant misses_in(run.simulation.spans).is_empty()
-      and has_state_at(setup, watch.marked_at, watch.marked)
-
-    tick = run.simulation.now() + hyperperiod
-    if first_miss_by(edit run, tick) is some(missed_at) { return misses(missed_at) }
-    if watch.see(setup.tasks, tick, run.simulation.state()) is some(repeat) {
-      proof every_run.is_a_repeat(setup, repeat.from, repeat.to, watch.marked)
-      return schedulable(setup, first_repeat(setup, hyperperiod, repeat))
+  hyperperiod = hyperperiod_within_limit(setup)
+  if hyperperiod is some(length) {
+    match follow.to_miss_or_repeat(setup, length) {
+      :miss(tick) => return misses(tick)
+      :repeat(first) => return repeats_forever(setup, first)
+      :limit => {}
     }
   }
 
-  (last_tick, last_state) = (run.simulation.now(), run.simulation.state())
-  if first_miss_by(edit run, setup.ticks) is some(missed_at) { return misses(missed_at) }
+  if is_settled_by_bound(setup) { return at_limit(setup, :schedulable) }
+  if hyperperiod is none and follow.to_miss(setup) is some(tick) { return misses(tick) }
 
-  // The watch may be late. But once a state has repeated, so has each after it, including the last.
-  if not watch.is_latest_new
-      and last_seen_before(setup, hyperperiod, last_tick, last_state) is some(from) {
-    return schedulable(setup, first_repeat(setup, hyperperiod, Repeat { from, to: last_tick }))
-  }
-
-  Outcome { verdict: verdict_at_limit(setup), ticks: setup.ticks }
+  is_overloaded = task_set.is_overloaded(setup.tasks, setup.processors)
+  at_limit(setup, if is_overloaded { :overloaded } else { :undecided })
 }
 
-fn verdict_at_limit(setup: Setup) -> Verdict {
-  if task_set.is_overloaded(setup.tasks, setup.processors) { return :overloaded }
-  if is_settled_by_bound(setup) { :schedulable } else { :undecided }
+// Repeats are only looked for at multiples of the hyperperiod, so if this is none, none is found.
+fn hyperperiod_within_limit(setup: Setup) -> RunTicks? {
+  length = try task_set.hyperperiod(setup.tasks)
+  if length <= setup.ticks { length } else { none }
 }
 
 // The bound doesn't allow for migration costs, so a set within it can miss if its jobs pay any.
@@ -108,7 +88,7 @@ fn migrations_cost_nothing(setup: Setup) -> Bool {
 
 fn misses(tick: Int) -> Outcome { Outcome { verdict: :misses, ticks: tick } }
 
-fn schedulable(setup: Setup, repeat: Repeat) -> Outcome {
+fn repeats_forever(setup: Setup, repeat: Repeat) -> Outcome {
   proved require repeats(setup, repeat.from, repeat.to) and has_no_miss_by(setup, repeat.to)
 
   claim is_true_of(setup, result.verdict, result.ticks)
@@ -117,126 +97,4 @@ fn schedulable(setup: Setup, repeat: Repeat) -> Outcome {
   Outcome { verdict: :schedulable, ticks: repeat.to, repeats_from: repeat.from }
 }
 
-// Notices a repeat by Brent's method. It compares each state with one that it has marked, and moves
-// the mark whenever the tick has doubled.
-type Watch {
-  marked: List<TaskState>,
-  marked_at: Int = 0,
-  most_work: Int,
-
-  // A state with more work left than any before it can't be a repeat. That saves a second pass when
-  // a backlog keeps growing.
-  is_latest_new: Bool = true,
-}
-
-fn Watch.new(tasks: Tasks, take first: List<TaskState>) -> Watch {
-  Watch { most_work: work_left(tasks, first), marked: first }
-}
-
-fn Watch.see(edit self, tasks: Tasks, tick: Int, take state: List<TaskState>) -> Repeat? {
-  if state == @marked { return Repeat { from: @marked_at, to: tick } }
-
-  work = work_left(tasks, state)
-  @is_latest_new = work > @most_work
-  @most_work = max(@most_work, work)
-  if tick >= 2 * @marked_at {
-    @marked = state
-    @marked_at = tick
-  }
-
-  none
-}
-
-// At a multiple of the hyperperiod, this includes the jobs that are released then.
-fn work_left(tasks: Tasks, state: [TaskState]) -> Int {
-  var total = 0
-  for index, task in tasks {
-    total += state[index].work_left + state[index].age / task.period * task.execution_time
-  }
-
-  total
-}
-
-// Returns the last multiple of the hyperperiod before `tick` that had this state.
-fn last_seen_before(setup: Setup, hyperperiod: Int, tick: Int, state: [TaskState]) -> Int? {
-  proved require hyperperiod >= 1 and tick <= setup.ticks
-
-  claim if succeeds and result is some(from) {
-    0 <= from < tick and has_state_at(setup, from, state)
-  }
-
-  var run = PacedRun(setup), seen_at: Int? = none, earlier = 0
-  while earlier < tick {
-    invariant run.simulation.setup == setup and 0 <= end_of(run.simulation.spans) <= earlier
-
-    if state_at(edit run, earlier) == state { seen_at = earlier }
-    earlier += hyperperiod
-  }
-
-  seen_at
-}
-
-// `known` is one turn of the schedule's cycle, so the first repeat is just as long.
-fn first_repeat(setup: Setup, hyperperiod: Int, known: Repeat) -> Repeat {
-  proved require hyperperiod >= 1
-    and repeats(setup, known.from, known.to)
-    and known.to <= setup.ticks
-
-  claim if succeeds {
-    repeats(setup, result.from, result.to) and result.to <= known.to
-  }
-
-  var behind = PacedRun(setup), ahead = PacedRun(setup), from = 0
-  while from < known.from {
-    to = from + known.to - known.from
-    state = state_at(edit behind, from)
-    if state_at(edit ahead, to) == state {
-      proof every_run.is_a_repeat(setup, from, to, state)
-      return Repeat { from, to }
-    }
-
-    from += hyperperiod
-  }
-
-  known
-}
-
-// Runs on to `tick`, or until a deadline is missed.
-fn first_miss_by(edit run: PacedRun, tick: Int) -> Int? {
-  proved require end_of(run.simulation.spans) <= tick <= run.simulation.setup.ticks
-  proved require misses_in(run.simulation.spans).is_empty()
-
-  spec setup = (old run).simulation.setup
-  claim run.simulation.setup == old run.simulation.setup
-  claim if succeeds {
-    if result is some(missed_at) {
-      missed_at <= tick and first_misses_at(setup, missed_at)
-    } else {
-      end_of(run.simulation.spans) == tick
-        and misses_in(run.simulation.spans).is_empty()
-        and has_no_miss_by(setup, tick)
-    }
-  }
-
-  while run.next_by(tick) is some(span) {
-    if not span.misses.is_empty() {
-      proof every_run.share_a_first_miss(setup, run.simulation.spans)
-      return span.end
-    }
-  }
-
-  proof every_run.share_a_clean_start(setup, run.simulation.spans, tick)
-  none
-}
-
-fn state_at(edit run: PacedRun, tick: Int) -> List<TaskState> {
-  proved require end_of(run.simulation.spans) <= tick <= run.simulation.setup.ticks
-
-  claim run.simulation.setup == old run.simulation.setup
-  claim if succeeds {
-    end_of(run.simulation.spans) == tick and has_state_at(run.simulation.setup, tick, result)
-  }
-
-  while run.next_by(tick) is not none {}
-  run.simulation.state()
-}
+fn at_limit(setup: Setup, verdict: Verdict) -> Outcome { Outcome { verdict, ticks: setup.ticks } }
