@@ -11,13 +11,13 @@ import server/verbs { Verbs }
 import ./access
 import ./background { RowQueue, SummaryQueue }
 import ./dispatch { ProcessorCount }
+import ./listing { Filter }
 import ./progress { MigrationCost }
+import ./quota { Quota }
 import ./saved_sets
 import ./simulation { Setup }
 import ./summary_jobs
 import ./task_set { RunTicks }
-
-const max_runs_per_member = 10_000
 
 // A run's size is its jobs times the sum of its tasks and processors. Its time to simulate is
 // roughly in proportion, and is some seconds for the largest.
@@ -101,10 +101,7 @@ fn add(member: SignedIn<Text>, edit tx: Tx, id: Int, new: NewRun) -> Created<Run
   )
 
   runs = access.runs(member.owner())
-  if row.required(tx.one<Int>("select count(*) from {runs}")) >= max_runs_per_member {
-    fail error.conflict("You have too many runs. Delete one first.", code: "too_many_runs")
-  }
-
+  Quota.runs.check_room(edit tx, runs)
   run = row.required(tx.execute_one<Run>("""
     insert into {runs} (task_set_id, processors, migration_cost, ticks)
     values ({id}, {setup.processors}, {setup.migration_cost}, {setup.ticks})
@@ -130,12 +127,8 @@ pub fn open(edit tx: Tx, member: auth.Owner, id: Int) -> Opened? {
   Opened { set_name: saved.name, setup }
 }
 
-data Filter is http.Query { task_set_id: Int? = none }
-
 fn list(member: SignedIn<Text>, filter: Filter, paging: owned.Wanted<100>) -> Page<Run> {
-  var runs = access.runs(member.owner()).read_only()
-  if filter.task_set_id is some(id) { runs = runs.where("task_set_id = {id}") }
-  db.page<Run>(runs, "id", paging.page())
+  filter.page(access.runs(member.owner()), paging.page())
 }
 
 // Someone else's run gets 404, as if it didn't exist.

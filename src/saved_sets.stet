@@ -10,9 +10,8 @@ import server/row_ids { Id }
 import server/verbs { Verbs }
 import ./access { TaskSets }
 import ./background { RowQueue, StudyQueue, SummaryQueue }
+import ./quota { Quota }
 import ./task_set { RunTicks, Tasks, Utilization }
-
-const max_sets_per_member = 10_000
 
 pub fn add_routes(edit router: http.Router<Text>) {
   // There's room for the most tasks, however they're indented.
@@ -38,10 +37,7 @@ pub SavedSet is Json { writes_null = true }
 
 fn save(member: SignedIn<Text>, edit tx: Tx, new: NewSet) -> Created<SavedSet> {
   sets = access.task_sets(member.owner())
-  if row.required(tx.one<Int>("select count(*) from {sets}")) >= max_sets_per_member {
-    fail error.conflict("You have too many task sets. Delete one first.", code: "too_many_sets")
-  }
-
+  Quota.task_sets.check_room(edit tx, sets)
   Created(row.required(tx.execute_one<SavedSet>("""
     insert into {sets} (name, task_count, utilization, hyperperiod, tasks)
     values ({new.name}, {new.tasks.size}, {task_set.utilization(new.tasks)},

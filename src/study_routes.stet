@@ -12,13 +12,14 @@ import server/verbs { Verbs }
 import ./access
 import ./background { RowQueue, StudyQueue }
 import ./dispatch { ProcessorCount }
+import ./listing { Filter }
 import ./progress { MigrationCost }
+import ./quota { Quota }
 import ./saved_sets
 import ./study { Study, StudyRow }
 import ./study_jobs
 import ./task_set { RunTicks }
 
-const max_studies_per_member = 1_000
 const max_counts = 8
 
 pub fn add_routes(edit router: http.Router<Text>) {
@@ -44,9 +45,7 @@ fn add(member: SignedIn<Text>, edit tx: Tx, id: Int, new: NewStudy) -> Created<S
   )
 
   studies = access.studies(member.owner())
-  if row.required(tx.one<Int>("select count(*) from {studies}")) >= max_studies_per_member {
-    fail error.conflict("You have too many studies. Delete one first.", code: "too_many_studies")
-  }
+  Quota.studies.check_room(edit tx, studies)
 
   // This comes before the insert, so that a study that's refused uses up no id.
   background.check_room(member.owner(), edit tx)
@@ -61,12 +60,8 @@ fn add(member: SignedIn<Text>, edit tx: Tx, id: Int, new: NewStudy) -> Created<S
   Created(added)
 }
 
-data Filter is http.Query { task_set_id: Int? = none }
-
 fn list(member: SignedIn<Text>, filter: Filter, paging: owned.Wanted<100>) -> Page<Study> {
-  var studies = access.studies(member.owner()).read_only()
-  if filter.task_set_id is some(id) { studies = studies.where("task_set_id = {id}") }
-  db.page<Study>(studies, "id", paging.page())
+  filter.page(access.studies(member.owner()), paging.page())
 }
 
 // `findings` is none while it's being computed.
