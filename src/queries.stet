@@ -6,7 +6,10 @@ import server/http
 
 const strict_paths: [Str] = ["task-sets", "runs", "studies"]
 
-// When a handler gets a new `http.Query`, list its fields here.
+// When a handler gets a new `http.Query`, list its fields here. They have to be repeated, since an
+// `http.Match` doesn't say what its handler reads. Nor can each handler check its own: the refusal
+// comes before the body is read or a saved reply is repeated, and a route that's added later has to
+// be strict without asking. scenes/query_parameters.tests tries each name on every route.
 fn parameters_of(route: http.Match, pattern: Str) -> List<Text> {
   if route.writes { return [] }
   match pattern {

@@ -14,14 +14,11 @@ import ./dispatch { ProcessorCount }
 import ./listing { Filter }
 import ./progress { MigrationCost }
 import ./quota { Quota }
+import ./run_size
 import ./saved_sets
 import ./simulation { Setup }
 import ./summary_jobs
 import ./task_set { RunTicks }
-
-// A run's size is its jobs times the sum of its tasks and processors. Its time to simulate is
-// roughly in proportion, and is some seconds for the largest.
-const max_size = 100_000_000
 
 pub fn add_routes(edit router: http.Router<Text>) {
   router.change("POST /task-sets/:id/runs", add)
@@ -64,23 +61,6 @@ fn whole_hyperperiods(count: Hyperperiods, hyperperiod: RunTicks?) -> RunTicks? 
   RunTicks.of(try count.checked_mul(try hyperperiod))
 }
 
-// This divides, since the product may not fit in an Int.
-pub fn is_within(setup: Setup, size: Int) -> Bool {
-  task_set.job_count(setup.tasks, setup.ticks) <= size / (setup.tasks.size + setup.processors)
-}
-
-// Returns `setup.ticks`, or if that run would be too large, the most ticks that aren't. One tick
-// never is.
-pub fn longest_accepted(setup: Setup) -> RunTicks {
-  var accepted: RunTicks = 1, refused: Int = setup.ticks + 1
-  while accepted + 1 < refused {
-    ticks = (accepted + refused) / 2
-    if is_within(Setup { ..setup, ticks }, max_size) { accepted = ticks } else { refused = ticks }
-  }
-
-  accepted
-}
-
 fn add(member: SignedIn<Text>, edit tx: Tx, id: Int, new: NewRun) -> Created<Run> {
   claim if succeeds {
     any summary_jobs.begin(_, _, run_id, _) returned _ { run_id == result.value.id }
@@ -95,7 +75,7 @@ fn add(member: SignedIn<Text>, edit tx: Tx, id: Int, new: NewRun) -> Created<Run
   }
 
   error.check(
-    is_within(setup, max_size),
+    run_size.is_within(setup, run_size.max_size),
     "The run's jobs, times the sum of its tasks and processors, come to over 100 million.",
     code: "too_large",
   )

@@ -5,7 +5,7 @@ import ./density
 import ./dispatch { ProcessorCount }
 import ./free_moves
 import ./progress { MigrationCost }
-import ./runs
+import ./run_size
 import ./simulation { Setup }
 import ./task_set { RunTicks, Tasks }
 import ./verdict { Verdict }
@@ -65,7 +65,7 @@ fn Study.row(self, tasks: Tasks, processors: ProcessorCount) -> StudyRow {
   claim if succeeds { result.processors == processors and @is_true(tasks, result) }
 
   wanted = Setup { tasks, processors, migration_cost: @migration_cost, ticks: @max_ticks }
-  outcome = verdict.judge(Setup { ..wanted, ticks: runs.longest_accepted(wanted) })
+  outcome = verdict.judge(Setup { ..wanted, ticks: run_size.longest_accepted(wanted) })
   StudyRow {
     processors,
     verdict: outcome.verdict,

@@ -7,6 +7,7 @@ import server/jobs
 import server/jobs_sql { Queue }
 import ./access
 import ./background { RowQueue, SummaryQueue }
+import ./run_size
 import ./runs
 import ./simulation { Setup }
 import ./summary { Summary }
@@ -22,7 +23,7 @@ pub fn begin(member: auth.Owner, edit tx: Tx, run_id: Int, setup: Setup) {
     }) or any enqueue(_, _, id) returned _ { id == run_id }
   }
 
-  if runs.is_within(setup, max_size_at_once) {
+  if run_size.is_within(setup, max_size_at_once) {
     return save(member, edit tx, run_id, summary.summarize(setup))
   }
 

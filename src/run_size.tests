@@ -1,3 +1,4 @@
+import ./dispatch { ProcessorCount }
 import ./task_set { Task, Tasks, max_run_ticks }
 
 test "the longest run that's accepted is within the size, and one more tick isn't" (setup: Setup) {
