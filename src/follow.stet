@@ -2,10 +2,10 @@
 //
 // A backlog can grow for millions of hyperperiods, so this keeps just a few states, and simulates
 // again to get back the others.
-import ./every_run { first_misses_at, has_no_miss_by, has_state_at, repeats }
 import ./pacing { PacedRun }
 import ./progress { TaskState }
-import ./schedule { end_of, misses_in }
+import ./proofs/every_run { first_misses_at, has_no_miss_by, has_state_at, repeats }
+import ./proofs/schedule { end_of, misses_in }
 import ./simulation { Setup }
 import ./task_set { RunTicks, Tasks }
 

@@ -5,8 +5,8 @@ import server/sheets
 import server/verbs { Verbs }
 import ./pacing { PacedRun }
 import ./progress { release_of }
+import ./proofs/schedule { misses_in }
 import ./replay { Window }
-import ./schedule { misses_in }
 import ./simulation { Miss, Setup, Span }
 
 pub fn add_routes(edit router: http.Router<Text>) {

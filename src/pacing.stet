@@ -1,7 +1,7 @@
 // Simulates a long run without holding up the other requests on its core.
 import error
 import tasks
-import ./schedule
+import ./proofs/schedule
 import ./simulation { Setup, Simulation, Span }
 
 pub type Pacer { batch_size: Int, in_batch: Int = 0 }

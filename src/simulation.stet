@@ -1,12 +1,12 @@
 // Runs a task set under global EDF. It jumps from one event to the next, so its time depends on the
 // number of jobs and not of ticks, and its memory on neither.
-part simulation_terms
+part proofs/simulation_terms
 
 import ./dispatch { ProcessorCount, has_prior_right, outranks }
-import ./every_run
 import ./progress { MigrationCost, Processor, Progress, TaskState, due }
-import ./run_states
-import ./schedule
+import ./proofs/every_run
+import ./proofs/run_states
+import ./proofs/schedule
 import ./task_set { RunTicks, Tasks, Ticks }
 
 // All that a schedule depends on.

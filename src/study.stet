@@ -1,10 +1,10 @@
 // What a study finds: a verdict for each processor count in its range.
 import json { Json }
 import sql { Row }
-import ./density
 import ./dispatch { ProcessorCount }
-import ./free_moves
 import ./progress { MigrationCost }
+import ./proofs/density
+import ./proofs/free_migrations
 import ./run_size
 import ./simulation { Setup }
 import ./task_set { RunTicks, Tasks }
@@ -54,7 +54,7 @@ spec fn Study.is_true(self, tasks: Tasks, row: StudyRow) -> Bool {
     ticks: @max_ticks,
   }
 
-  bound_applies = row.within_bound and free_moves.is_free(setup)
+  bound_applies = row.within_bound and free_migrations.is_free(setup)
   verdict.is_true_of(setup, row.verdict, row.ticks)
     and row.within_bound == density.meets_bound(tasks, row.processors)
     and (if row.verdict is :undecided { not bound_applies })

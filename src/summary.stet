@@ -1,10 +1,10 @@
 // Adds up a run's statistics, a span at a time.
-part summary_terms
+part proofs/summary_terms
 
 import json { Json }
 import ./pacing { Pacer }
 import ./progress { TaskState, release_of }
-import ./schedule { misses_in }
+import ./proofs/schedule { misses_in }
 import ./simulation { Setup, Simulation, Span, finishes_late }
 import ./task_set { Task }
 

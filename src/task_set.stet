@@ -1,8 +1,8 @@
 // Periodic tasks, and the figures that describe a set of them.
 import big { Nat }
 import json { Json }
-import ./density
 import ./dispatch { ProcessorCount }
+import ./proofs/density
 
 pub const max_tasks = 1_000
 

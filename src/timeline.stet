@@ -1,8 +1,8 @@
 // Joins a simulation's spans into the rows of a timeline. A span also ends when a job is released
 // and has to wait, which changes nothing that a row shows.
-part timeline_proofs
+part proofs/timeline_lemmas
 
-import ./schedule { end_of, misses_in }
+import ./proofs/schedule { end_of, misses_in }
 import ./simulation { Miss, Span, Turn }
 
 // The ticks from `start` up to `end`. Migrations happen at `start`, and misses at `end`.

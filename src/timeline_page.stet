@@ -6,9 +6,9 @@ import server/verbs { Verbs }
 import ./layout
 import ./pacing { PacedRun }
 import ./progress { deadline_of }
+import ./proofs/schedule { misses_in }
 import ./replay { Window }
 import ./runs { Opened }
-import ./schedule { misses_in }
 import ./simulation { JobId, Setup, Span, Turn }
 import ./timeline { Row, Rows }
 

@@ -4,10 +4,10 @@
 // 3. If the schedule hasn't been followed yet, follow it to its first miss.
 // 4. Having reached the limit, say whether the set is overloaded.
 import json { Json }
-import ./every_run { first_misses_at, has_no_miss_by, never_misses, repeats }
 import ./follow { Repeat }
-import ./free_moves
-import ./gfb
+import ./proofs/bound_theorem
+import ./proofs/every_run { first_misses_at, has_no_miss_by, never_misses, repeats }
+import ./proofs/free_migrations
 import ./simulation { Setup, Simulation }
 import ./task_set { RunTicks }
 
@@ -74,14 +74,14 @@ fn hyperperiod_within_limit(setup: Setup) -> RunTicks? {
 fn is_settled_by_bound(setup: Setup) -> Bool {
   claim if result { never_misses(setup) }
 
-  proof gfb.never_misses_within_bound(setup)
+  proof bound_theorem.never_misses_within_bound(setup)
   migrations_cost_nothing(setup) and task_set.is_within_bound(setup.tasks, setup.processors)
 }
 
 // A job can't move if there's one processor. Nor does it if each task can have its own, since it's
 // never preempted.
 fn migrations_cost_nothing(setup: Setup) -> Bool {
-  claim result == free_moves.is_free(setup)
+  claim result == free_migrations.is_free(setup)
 
   setup.migration_cost == 0 or setup.processors == 1 or setup.tasks.size <= setup.processors
 }

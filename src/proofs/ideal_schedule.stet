@@ -3,9 +3,9 @@
 //
 // Only the jobs that are due by the tick `cutoff` count, and a tick's work is counted as `one`.
 // None of this is built into the program.
+import ../task_set { Task }
 import ./density { density, is_whole, window }
-import ./one_tick { Oldest, after, debt_on }
-import ./task_set { Task }
+import ./tick_rules { Oldest, after, debt_on }
 
 pub spec fn lag(task: Task, job: Oldest, tick: Int, cutoff: Int, one: Int) -> Int {
   ideal_ticks(task, tick, cutoff) * density(task, one) - work_done(task, job, tick, cutoff) * one

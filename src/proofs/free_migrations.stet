@@ -1,10 +1,10 @@
 // The setups in which no job ever pays for a migration, and a proof that none does. None of this is
 // built into the program.
+import ../simulation { Setup, Span, Turn }
 import ./every_run
-import ./one_tick { Oldest, debt_on, obeys, processor_of }
 import ./run_states { advanced, state_at, turns_at }
 import ./schedule { end_of, is_schedule }
-import ./simulation { Setup, Span, Turn }
+import ./tick_rules { Oldest, debt_on, obeys, processor_of }
 
 pub spec fn is_free(setup: Setup) -> Bool {
   setup.migration_cost == 0 or setup.processors == 1 or setup.tasks.size <= setup.processors

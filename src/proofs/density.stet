@@ -1,6 +1,6 @@
 // The Goossens–Funk–Baruah bound, as a term for claims. Densities are fractions, so they're counted
 // here in a unit that makes each of them whole. None of this is built into the program.
-import ./task_set { Task }
+import ../task_set { Task }
 
 // The densities' sum can be up to m - (m - 1) * any one of them, and so the largest.
 pub spec fn meets_bound(tasks: [Task], m: Int) -> Bool {

@@ -1,10 +1,10 @@
 // Terms for what holds of every run of a set, whatever its length, and proofs that one run can
 // settle them. None of this is built into the program.
-import ./one_tick { Oldest }
-import ./progress { TaskState }
-import ./run_states { advanced, has_missed_by, is_late, state_at, turns_at }
+import ../progress { TaskState }
+import ../simulation { Setup, Span }
+import ./run_states { has_missed_by, is_late, state_at, turns_at }
 import ./schedule { end_of, is_schedule, misses_in }
-import ./simulation { Setup, Span }
+import ./tick_rules { Oldest }
 
 // A run, or the first part of one.
 pub spec data Run { setup: Setup, spans: List<Span> }
@@ -73,7 +73,7 @@ proof fn same_next_state(a: Run, a_tick: Int, b: Run, b_tick: Int) {
   run_states.ticks_by_the_rules(b.setup, b.spans, b_tick)
   (state, ours, theirs) = (a.state_at(a_tick), turns_at(a.spans, a_tick), turns_at(b.spans, b_tick))
 
-  one_tick.leaves_no_choice(a.setup, state, ours, theirs)
+  tick_rules.leaves_no_choice(a.setup, state, ours, theirs)
 }
 
 pub proof fn starts_afresh(setup: Setup, spans: [Span]) {

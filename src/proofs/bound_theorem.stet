@@ -1,16 +1,16 @@
 // A proof of Goossens, Funk and Baruah's theorem for the lab's own rules, with deadlines of any
 // length. None of this is built into the program.
 //
-// Suppose that a job misses at the tick `cutoff`. Its task then lags behind ideal.stet's schedule,
+// Suppose that a job misses at the tick `cutoff`. Its task then lags behind ideal_schedule.stet's,
 // and no task is ahead of it. But under the bound, the lags never add up to more than 0.
+import ../simulation { Setup, Span, Turn }
 import ./density { meets_bound, unit }
 import ./every_run { Run, never_misses }
-import ./free_moves { is_free, nobody_pays }
-import ./ideal { is_job_at, is_urgent }
-import ./one_tick { Oldest, chooses, processor_of }
+import ./free_migrations { is_free, nobody_pays }
+import ./ideal_schedule { is_job_at, is_urgent }
 import ./run_states { advanced, is_late, state_at, turns_at }
 import ./schedule { end_of, is_schedule, misses_in }
-import ./simulation { Setup, Span, Turn }
+import ./tick_rules { Oldest, chooses, processor_of }
 
 pub proof fn never_misses_within_bound(setup: Setup) {
   spec applies = meets_bound(setup.tasks, setup.processors) and is_free(setup)
@@ -31,11 +31,11 @@ spec fn lags(setup: Setup, state: [Oldest], tick: Int, cutoff: Int) -> [Int] {
 
   claim result.size == state.size
   claim every i, lag in result {
-    lag == ideal.lag(setup.tasks[i], state[i], tick, cutoff, unit(setup.tasks))
+    lag == ideal_schedule.lag(setup.tasks[i], state[i], tick, cutoff, unit(setup.tasks))
   }
 
   range_list(0, state.size)
-    .map(i => ideal.lag(setup.tasks[i], state[i], tick, cutoff, unit(setup.tasks)))
+    .map(i => ideal_schedule.lag(setup.tasks[i], state[i], tick, cutoff, unit(setup.tasks)))
 }
 
 // Whenever one task falls behind, the set as a whole gets m - 1 times as far ahead.
@@ -62,7 +62,7 @@ proof fn is_never_late(setup: Setup, spans: [Span], cutoff: Int) {
   prove every i, lag in behind {
     lag >= if state[i].age >= setup.tasks[i].deadline { 1 } else { 0 }
   } by {
-    ideal.is_behind_if_late(setup.tasks[i], state[i], cutoff, unit(setup.tasks))
+    ideal_schedule.is_behind_if_late(setup.tasks[i], state[i], cutoff, unit(setup.tasks))
   }
 
   prove every lag in behind { lag <= behind.sum() }
@@ -86,7 +86,7 @@ proof fn always_keeps_up(setup: Setup, spans: [Span], tick: Int, cutoff: Int) {
   } else {
     always_keeps_up(setup, spans, tick - 1, cutoff)
     run_states.ticks_by_the_rules(setup, spans, tick - 1)
-    free_moves.never_pays(setup, spans, tick - 1)
+    free_migrations.never_pays(setup, spans, tick - 1)
     one_more_tick(
       setup,
       state_at(setup, spans, tick - 1),
@@ -129,7 +129,7 @@ proof fn one_more_tick(setup: Setup, state: [Oldest], turns: [Turn], tick: Int, 
       and after[i] <= before[i] + densities[i] - (if works[i] { one } else { 0 })
       and (after[i] <= 0 or is_urgent(task, state[i], tick, cutoff))
   } by {
-    ideal.one_more_tick(
+    ideal_schedule.one_more_tick(
       task,
       state[i],
       processor_of(turns, i),

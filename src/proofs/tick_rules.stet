@@ -1,7 +1,7 @@
 // The scheduling rules for a single tick, in terms of the state alone, and a proof that they leave
 // no choice. A task is known here by its index. None of this is built into the program.
-import ./simulation { Setup, Turn }
-import ./task_set { Task }
+import ../simulation { Setup, Turn }
+import ../task_set { Task }
 
 // A TaskState, with no limits on its numbers.
 pub spec data Oldest { age: Int, work_left: Int, owed: Int, last_processor: Int?, is_running: Bool }

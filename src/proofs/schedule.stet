@@ -1,7 +1,7 @@
 // The scheduling rules, as terms for claims. They only look at a run's setup and at the spans that
 // come out of it, and not at the simulator's state. None of this is built into the program.
-import ./progress { due }
-import ./simulation { JobId, Miss, Setup, Span, Turn }
+import ../progress { due }
+import ../simulation { JobId, Miss, Setup, Span, Turn }
 
 pub spec fn is_whole_run(setup: Setup, spans: [Span]) -> Bool {
   is_schedule(setup, spans) and end_of(spans) == setup.ticks

@@ -1,8 +1,8 @@
-// The state at each tick of a schedule, and proofs that it moves by one_tick.stet's rules and shows
+// The state at each tick of a schedule, and proofs that it moves by tick_rules.stet and shows
 // the first miss. None of this is built into the program.
-import ./one_tick { Oldest, after, finishes, obeys, processor_of, unstarted }
+import ../simulation { JobId, Miss, Setup, Span, Turn }
 import ./schedule { end_of, is_schedule, misses_in }
-import ./simulation { JobId, Miss, Setup, Span, Turn }
+import ./tick_rules { Oldest, after, finishes, obeys, processor_of, unstarted }
 
 pub spec fn state_at(setup: Setup, spans: [Span], tick: Int) -> [Oldest] {
   claim result.size == setup.tasks.size
@@ -103,7 +103,7 @@ proof fn runs_oldest(setup: Setup, past: [Span], span: Span, index: Int, job: Ol
 
   claim every turn in span.turns {
     if turn.id.task == index + 1 {
-      debt = one_tick.debt_on(job, turn.processor, setup.migration_cost)
+      debt = tick_rules.debt_on(job, turn.processor, setup.migration_cost)
       turn.id.job == number
         and processor_of(span.turns, index) == turn.processor
         and job.age >= 0
@@ -185,7 +185,7 @@ spec fn is_in_step(setup: Setup, past: [Span], span: Span, start: [Oldest], inde
   job.owed >= 0
     and (every turn in span.turns {
       if turn.id.task == index + 1 {
-        debt = one_tick.debt_on(job, turn.processor, setup.migration_cost)
+        debt = tick_rules.debt_on(job, turn.processor, setup.migration_cost)
         processor_of(span.turns, index) == turn.processor
           and job.age >= 0
           and length <= (if debt > 0 { debt } else { job.work_left })
@@ -237,16 +237,16 @@ proof fn obeys_throughout(
     1 <= turn.id.task <= start.size and is_in_step(setup, past, span, start, turn.id.task - 1)
   }
 
-  prove one_tick.chooses(setup, state, span.turns)
+  prove tick_rules.chooses(setup, state, span.turns)
 
   if elapsed == 0 {
     prove every turn in span.turns {
-      one_tick.stays(state, turn) == schedule.stays(past, turn)
-        and one_tick.is_running(state, turn) == schedule.was_running(past, turn.id)
+      tick_rules.stays(state, turn) == schedule.stays(past, turn)
+        and tick_rules.is_running(state, turn) == schedule.was_running(past, turn.id)
     }
 
     prove every a in span.turns, b in span.turns {
-      one_tick.is_ahead(setup, state, a.id.task - 1, b.id.task - 1)
+      tick_rules.is_ahead(setup, state, a.id.task - 1, b.id.task - 1)
         == schedule.is_ahead(setup, a.id, b.id)
     }
   }
