@@ -67,13 +67,13 @@ type Watch {
 }
 
 fn Watch.new(tasks: Tasks, take first: List<TaskState>) -> Watch {
-  Watch { most_work: work_left(tasks, first), marked: first }
+  Watch { most_work: total_work_left(tasks, first), marked: first }
 }
 
 fn Watch.see(edit self, tasks: Tasks, tick: Int, take state: List<TaskState>) -> Repeat? {
   if state == @marked { return Repeat { from: @marked_at, to: tick } }
 
-  work = work_left(tasks, state)
+  work = total_work_left(tasks, state)
   @is_latest_new = work > @most_work
   @most_work = max(@most_work, work)
   if tick >= 2 * @marked_at {
@@ -85,7 +85,7 @@ fn Watch.see(edit self, tasks: Tasks, tick: Int, take state: List<TaskState>) ->
 }
 
 // At a multiple of the hyperperiod, this includes the jobs that are released then.
-fn work_left(tasks: Tasks, state: [TaskState]) -> Int {
+fn total_work_left(tasks: Tasks, state: [TaskState]) -> Int {
   var total = 0
   for index, task in tasks {
     total += state[index].work_left + state[index].age / task.period * task.execution_time
@@ -106,7 +106,7 @@ fn last_seen_before(setup: Setup, hyperperiod: Int, tick: Int, state: [TaskState
   while earlier < tick {
     invariant run.simulation.setup == setup and 0 <= end_of(run.simulation.spans) <= earlier
 
-    if state_at(edit run, earlier) == state { seen_at = earlier }
+    if state_on_reaching(edit run, earlier) == state { seen_at = earlier }
     earlier += hyperperiod
   }
 
@@ -126,8 +126,8 @@ fn first_repeat(setup: Setup, hyperperiod: Int, known: Repeat) -> Repeat {
   var behind = PacedRun(setup), ahead = PacedRun(setup), from = 0
   while from < known.from {
     to = from + known.to - known.from
-    state = state_at(edit behind, from)
-    if state_at(edit ahead, to) == state {
+    state = state_on_reaching(edit behind, from)
+    if state_on_reaching(edit ahead, to) == state {
       proof every_run.is_a_repeat(setup, from, to, state)
       return Repeat { from, to }
     }
@@ -166,7 +166,8 @@ fn first_miss_by(edit run: PacedRun, tick: Int) -> Int? {
   none
 }
 
-fn state_at(edit run: PacedRun, tick: Int) -> List<TaskState> {
+// Runs on to `tick`, past any miss.
+fn state_on_reaching(edit run: PacedRun, tick: Int) -> List<TaskState> {
   proved require end_of(run.simulation.spans) <= tick <= run.simulation.setup.ticks
 
   claim run.simulation.setup == old run.simulation.setup

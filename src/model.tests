@@ -268,11 +268,11 @@ pub fn outcome_of(setup: Setup) -> Outcome {
 }
 
 pub fn is_within_bound(setup: Setup) -> Bool {
-  windows = setup.tasks.map(task => min(task.period, task.deadline))
-  var one = 1  // Every window divides this.
-  for window in windows { one *= window / one.gcd(window) }
+  allowed = setup.tasks.map(task => min(task.period, task.deadline))
+  var one = 1  // Each of those divides this.
+  for time in allowed { one *= time / one.gcd(time) }
 
-  densities = List.filled_by(windows.size, i => setup.tasks[i].execution_time * one / windows[i])
+  densities = List.filled_by(allowed.size, i => setup.tasks[i].execution_time * one / allowed[i])
   largest = densities.max() else panic("a set has a task")
   densities.sum() <= setup.processors * one - (setup.processors - 1) * largest
 }

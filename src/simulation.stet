@@ -88,9 +88,9 @@ pub fn Simulation.state(self) -> List<TaskState> {
 
   state = @machine.tasks.map(task => task.state())
   prove every i in 0..state.size {
-    every_run.is_same_job(run_states.last_state(@setup, @spans)[i], state[i])
+    every_run.is_same_task_state(run_states.last_state(@setup, @spans)[i], state[i])
   } by {
-    has_the_same_job(@setup, @spans, @machine.tasks, i)
+    has_the_same_state(@setup, @spans, @machine.tasks, i)
   }
 
   proof every_run.share_a_state(@setup, @spans, state)
@@ -190,7 +190,7 @@ fn Machine.step(edit self, until: Int) -> Span {
   }
 
   claim every i, task in @tasks {
-    has_turn(result.turns, i) or (is_same_job((old @tasks)[i], task) and not task.is_running)
+    has_turn(result.turns, i) or (has_stood_still((old @tasks)[i], task) and not task.is_running)
   }
 
   // A job only moves if its last processor stays with one that has a prior right to it, and one

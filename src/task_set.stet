@@ -58,19 +58,19 @@ pub fn is_within_bound(tasks: Tasks, processors: ProcessorCount) -> Bool {
       if not density.is_at_most(task, densest) { density.is_at_most(other, task) }
     }
 
-    sum.add(task.execution_time, task.window())
-    if task.execution_time * densest.window() > densest.execution_time * task.window() {
+    sum.add(task.execution_time, task.time_allowed())
+    if task.execution_time * densest.time_allowed() > densest.execution_time * task.time_allowed() {
       densest = task
     }
   }
 
   proof density.densest_decides(tasks, processors, densest)
-  sum.add((processors - 1) * densest.execution_time, densest.window())
+  sum.add((processors - 1) * densest.execution_time, densest.time_allowed())
   sum.numerator.compare(sum.denominator.mul(nat(processors))) <= 0
 }
 
 // A task's density is its execution time over this.
-fn Task.window(self) -> Ticks { min(@period, @deadline) }
+fn Task.time_allowed(self) -> Ticks { min(@period, @deadline) }
 
 type Fraction { numerator: Nat, denominator: Nat }
 

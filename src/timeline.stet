@@ -30,12 +30,12 @@ pub spec fn covers(rows: [Row], from: Int, until: Int) -> Bool {
 // Whether a row and a span say the same of each tick that's in both.
 pub spec fn agrees(row: Row, span: Span) -> Bool {
   every tick in max(row.start, span.start)..min(row.end, span.end) {
-    turns_at(row.turns, row.start, tick) == turns_at(span.turns, span.start, tick)
+    turns_shown_at(row.turns, row.start, tick) == turns_shown_at(span.turns, span.start, tick)
   }
 }
 
 // A migration only happens in the first tick of a row or a span.
-pub spec fn turns_at(turns: [Turn], start: Int, tick: Int) -> [Turn] {
+pub spec fn turns_shown_at(turns: [Turn], start: Int, tick: Int) -> [Turn] {
   if tick == start { turns } else { without_moves(turns) }
 }
 

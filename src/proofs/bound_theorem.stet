@@ -8,7 +8,7 @@ import ./density { meets_bound, unit }
 import ./every_run { Run, never_misses }
 import ./free_migrations { is_free, nobody_pays }
 import ./ideal_schedule { is_job_at, is_urgent }
-import ./run_states { advanced, is_late, state_at, turns_at }
+import ./run_states { advanced, has_late_job, state_at, turns_at }
 import ./schedule { end_of, is_schedule, misses_in }
 import ./tick_rules { Oldest, chooses, processor_of }
 
@@ -21,7 +21,7 @@ pub proof fn never_misses_within_bound(setup: Setup) {
   } by {
     if misses_in(run.spans).first() is some(miss) {
       run_states.is_late_at_a_miss(run.setup, run.spans, miss)
-      is_never_late(run.setup, run.spans, miss.tick)
+      is_never_late_within_bound(run.setup, run.spans, miss.tick)
     }
   }
 }
@@ -49,11 +49,11 @@ spec fn keeps_up(setup: Setup, state: [Oldest], tick: Int, cutoff: Int) -> Bool 
     and is_balanced(lags(setup, state, tick, cutoff), setup.processors)
 }
 
-proof fn is_never_late(setup: Setup, spans: [Span], cutoff: Int) {
+proof fn is_never_late_within_bound(setup: Setup, spans: [Span], cutoff: Int) {
   require meets_bound(setup.tasks, setup.processors) and is_free(setup)
   require is_schedule(setup, spans) and 0 <= cutoff <= end_of(spans)
 
-  claim not is_late(setup, state_at(setup, spans, cutoff))
+  claim not has_late_job(setup, state_at(setup, spans, cutoff))
 
   always_keeps_up(setup, spans, cutoff, cutoff)
   density.all_are_whole(setup.tasks)
@@ -87,7 +87,7 @@ proof fn always_keeps_up(setup: Setup, spans: [Span], tick: Int, cutoff: Int) {
     always_keeps_up(setup, spans, tick - 1, cutoff)
     run_states.ticks_by_the_rules(setup, spans, tick - 1)
     free_migrations.never_pays(setup, spans, tick - 1)
-    one_more_tick(
+    keeps_up_after_a_tick(
       setup,
       state_at(setup, spans, tick - 1),
       turns_at(spans, tick - 1),
@@ -112,7 +112,13 @@ spec fn workers(setup: Setup, state: [Oldest], turns: [Turn], tick: Int, cutoff:
   )
 }
 
-proof fn one_more_tick(setup: Setup, state: [Oldest], turns: [Turn], tick: Int, cutoff: Int) {
+proof fn keeps_up_after_a_tick(
+  setup: Setup,
+  state: [Oldest],
+  turns: [Turn],
+  tick: Int,
+  cutoff: Int,
+) {
   require meets_bound(setup.tasks, setup.processors) and tick >= 0
   require chooses(setup, state, turns) and nobody_pays(setup, state, turns)
   require keeps_up(setup, state, tick, cutoff)
@@ -129,7 +135,7 @@ proof fn one_more_tick(setup: Setup, state: [Oldest], turns: [Turn], tick: Int, 
       and after[i] <= before[i] + densities[i] - (if works[i] { one } else { 0 })
       and (after[i] <= 0 or is_urgent(task, state[i], tick, cutoff))
   } by {
-    ideal_schedule.one_more_tick(
+    ideal_schedule.lag_after_a_tick(
       task,
       state[i],
       processor_of(turns, i),
@@ -203,7 +209,7 @@ proof fn stays_balanced(
 
   claim is_balanced(after, m)
 
-  adds_up(before, after, densities, works, one)
+  bounds_the_total_lag(before, after, densities, works, one)
   prove every i, lag in after {
     if lag > 0 { after.sum() + (m - 1) * lag <= 0 }
   } by {
@@ -211,7 +217,13 @@ proof fn stays_balanced(
   }
 }
 
-proof fn adds_up(before: [Int], after: [Int], densities: [Int], works: [Bool], one: Int) {
+proof fn bounds_the_total_lag(
+  before: [Int],
+  after: [Int],
+  densities: [Int],
+  works: [Bool],
+  one: Int,
+) {
   require before.size == after.size == densities.size == works.size
   require every i, lag in after {
     lag <= before[i] + densities[i] - if works[i] { one } else { 0 }
@@ -221,6 +233,6 @@ proof fn adds_up(before: [Int], after: [Int], densities: [Int], works: [Bool], o
 
   if after.size > 0 {
     n = after.size - 1
-    adds_up(before[..n], after[..n], densities[..n], works[..n], one)
+    bounds_the_total_lag(before[..n], after[..n], densities[..n], works[..n], one)
   }
 }

@@ -8,9 +8,12 @@ pub spec fn meets_bound(tasks: [Task], m: Int) -> Bool {
   every task in tasks { total(tasks, one) + (m - 1) * density(task, one) <= m * one }
 }
 
-pub spec fn window(task: Task) -> Int { min(task.period, task.deadline) }
+// A task's density is its execution time over this.
+pub spec fn time_allowed(task: Task) -> Int { min(task.period, task.deadline) }
 
-pub spec fn density(task: Task, one: Int) -> Int { task.execution_time * (one / window(task)) }
+pub spec fn density(task: Task, one: Int) -> Int {
+  task.execution_time * (one / time_allowed(task))
+}
 
 pub spec fn total(tasks: [Task], one: Int) -> Int { tasks.sum(task => density(task, one)) }
 
@@ -19,13 +22,15 @@ pub spec fn unit(tasks: [Task]) -> Int {
   claim result >= 1
 
   last = tasks.last() else return 1
-  unit(tasks[..tasks.size - 1]) * window(last)
+  unit(tasks[..tasks.size - 1]) * time_allowed(last)
 }
 
-pub spec fn is_whole(task: Task, one: Int) -> Bool { one / window(task) * window(task) == one }
+pub spec fn is_whole(task: Task, one: Int) -> Bool {
+  one / time_allowed(task) * time_allowed(task) == one
+}
 
 pub spec fn is_at_most(a: Task, b: Task) -> Bool {
-  a.execution_time * window(b) <= b.execution_time * window(a)
+  a.execution_time * time_allowed(b) <= b.execution_time * time_allowed(a)
 }
 
 // ## No density is rounded
@@ -42,7 +47,7 @@ pub proof fn all_are_whole(tasks: [Task]) {
 proof fn divides(task: Task, factor: Int) {
   require factor >= 0
 
-  claim factor * window(task) / window(task) == factor
+  claim factor * time_allowed(task) / time_allowed(task) == factor
 }
 
 proof fn scales(task: Task, one: Int, factor: Int) {
@@ -50,26 +55,31 @@ proof fn scales(task: Task, one: Int, factor: Int) {
 
   claim is_whole(task, one * factor) and density(task, one * factor) == factor * density(task, one)
 
-  divides(task, one / window(task) * factor)
+  divides(task, one / time_allowed(task) * factor)
 }
 
 // ## Working it out with fractions
 
 pub proof fn adds_one(tasks: [Task], task: Task) {
   spec one = unit(tasks)
-  claim unit(tasks + [task]) == one * window(task)
-  claim total(tasks + [task], one * window(task))
-    == total(tasks, one) * window(task) + one * task.execution_time
+  claim unit(tasks + [task]) == one * time_allowed(task)
+  claim total(tasks + [task], one * time_allowed(task))
+    == total(tasks, one) * time_allowed(task) + one * task.execution_time
 
   all_are_whole(tasks)
   divides(task, one)
   prove every other in tasks {
-    density(other, one * window(task)) == window(task) * density(other, one)
+    density(other, one * time_allowed(task)) == time_allowed(task) * density(other, one)
   } by {
-    scales(other, one, window(task))
+    scales(other, one, time_allowed(task))
   }
 
-  sum_scaled(tasks, window(task), t => density(t, one), t => density(t, one * window(task)))
+  sum_scaled(
+    tasks,
+    time_allowed(task),
+    t => density(t, one),
+    t => density(t, one * time_allowed(task)),
+  )
 }
 
 proof fn keeps_order(a: Task, b: Task, one: Int) {
@@ -77,9 +87,9 @@ proof fn keeps_order(a: Task, b: Task, one: Int) {
 
   claim density(a, one) <= density(b, one)
 
-  both = window(a) * window(b)
-  prove density(a, one) * both == a.execution_time * window(b) * one
-  prove density(b, one) * both == b.execution_time * window(a) * one
+  both = time_allowed(a) * time_allowed(b)
+  prove density(a, one) * both == a.execution_time * time_allowed(b) * one
+  prove density(b, one) * both == b.execution_time * time_allowed(a) * one
 }
 
 pub proof fn densest_decides(tasks: [Task], m: Int, densest: Task) {
@@ -87,8 +97,8 @@ pub proof fn densest_decides(tasks: [Task], m: Int, densest: Task) {
 
   spec one = unit(tasks)
   claim meets_bound(tasks, m)
-    == (total(tasks, one) * window(densest) + one * ((m - 1) * densest.execution_time)
-      <= one * window(densest) * m)
+    == (total(tasks, one) * time_allowed(densest) + one * ((m - 1) * densest.execution_time)
+      <= one * time_allowed(densest) * m)
 
   all_are_whole(tasks)
   prove every task in tasks {
@@ -98,5 +108,5 @@ pub proof fn densest_decides(tasks: [Task], m: Int, densest: Task) {
   }
 
   prove meets_bound(tasks, m) == (total(tasks, one) + (m - 1) * density(densest, one) <= m * one)
-  prove density(densest, one) * window(densest) == one * densest.execution_time
+  prove density(densest, one) * time_allowed(densest) == one * densest.execution_time
 }

@@ -2,7 +2,7 @@
 // settle them. None of this is built into the program.
 import ../progress { TaskState }
 import ../simulation { Setup, Span }
-import ./run_states { has_missed_by, is_late, state_at, turns_at }
+import ./run_states { has_missed_by, has_late_job, state_at, turns_at }
 import ./schedule { end_of, is_schedule, misses_in }
 import ./tick_rules { Oldest }
 
@@ -37,7 +37,7 @@ pub spec fn first_misses_at(setup: Setup, tick: Int) -> Bool {
 
 pub spec fn has_state_at(setup: Setup, tick: Int, state: [TaskState]) -> Bool {
   every run: Run {
-    if run.is_like(setup) and tick <= end_of(run.spans) { is_same(run.state_at(tick), state) }
+    if run.is_like(setup) and tick <= end_of(run.spans) { is_same_state(run.state_at(tick), state) }
   }
 }
 
@@ -49,11 +49,11 @@ pub spec fn repeats(setup: Setup, from: Int, to: Int) -> Bool {
 
 pub spec fn Run.state_at(self, tick: Int) -> [Oldest] { state_at(@setup, @spans, tick) }
 
-pub spec fn is_same(ours: [Oldest], theirs: [TaskState]) -> Bool {
-  ours.size == theirs.size and every i, job in ours { is_same_job(job, theirs[i]) }
+pub spec fn is_same_state(ours: [Oldest], theirs: [TaskState]) -> Bool {
+  ours.size == theirs.size and every i, job in ours { is_same_task_state(job, theirs[i]) }
 }
 
-pub spec fn is_same_job(ours: Oldest, theirs: TaskState) -> Bool {
+pub spec fn is_same_task_state(ours: Oldest, theirs: TaskState) -> Bool {
   ours.age == theirs.age
     and ours.work_left == theirs.work_left
     and ours.owed == theirs.owed
@@ -119,14 +119,14 @@ proof fn also_misses(a: Run, b: Run, tick: Int) {
 // ## What one run settles for all
 
 pub proof fn share_a_state(setup: Setup, spans: [Span], state: [TaskState]) {
-  require is_schedule(setup, spans) and is_same(run_states.last_state(setup, spans), state)
+  require is_schedule(setup, spans) and is_same_state(run_states.last_state(setup, spans), state)
 
   claim has_state_at(setup, end_of(spans), state)
 
   run_states.ends_at_or_after_0(setup, spans)
   prove every run: Run {
     if run.is_like(setup) and end_of(spans) <= end_of(run.spans) {
-      is_same(run.state_at(end_of(spans)), state)
+      is_same_state(run.state_at(end_of(spans)), state)
     }
   } by {
     agree(Run { setup, spans }, run, end_of(spans))
@@ -179,23 +179,23 @@ pub proof fn never_misses_after_repeat(setup: Setup, from: Int, to: Int) {
   } by {
     if misses_in(run.spans).first() is some(miss) {
       run_states.is_late_at_a_miss(run.setup, run.spans, miss)
-      is_never_late(run, from, to, miss.tick)
+      is_never_late_after_repeat(run, from, to, miss.tick)
     }
   }
 }
 
-proof fn is_never_late(run: Run, from: Int, to: Int, tick: Int) {
+proof fn is_never_late_after_repeat(run: Run, from: Int, to: Int, tick: Int) {
   require is_schedule(run.setup, run.spans) and not has_missed_by(run.spans, to)
   require 0 <= from < to and run.state_at(from) == run.state_at(to)
   require 0 <= tick <= end_of(run.spans)
   decreases tick
 
-  claim not is_late(run.setup, run.state_at(tick))
+  claim not has_late_job(run.setup, run.state_at(tick))
 
   if tick > to {
     goes_on_repeating(run, from, to, tick - to)
-    is_never_late(run, from, to, from + tick - to)
-  } else if is_late(run.setup, run.state_at(tick)) {
+    is_never_late_after_repeat(run, from, to, from + tick - to)
+  } else if has_late_job(run.setup, run.state_at(tick)) {
     run_states.has_missed_if_late(run.setup, run.spans, tick)
   }
 }

@@ -45,11 +45,11 @@ proof fn stays_clear(setup: Setup, spans: [Span], tick: Int) {
   } else {
     stays_clear(setup, spans, tick - 1)
     run_states.ticks_by_the_rules(setup, spans, tick - 1)
-    one_more_tick(setup, state_at(setup, spans, tick - 1), turns_at(spans, tick - 1))
+    is_clear_after_a_tick(setup, state_at(setup, spans, tick - 1), turns_at(spans, tick - 1))
   }
 }
 
-proof fn one_more_tick(setup: Setup, state: [Oldest], turns: [Turn]) {
+proof fn is_clear_after_a_tick(setup: Setup, state: [Oldest], turns: [Turn]) {
   require is_free(setup) and obeys(setup, state, turns)
   require every job in state { is_clear(setup, job) }
 

@@ -4,7 +4,7 @@
 // Only the jobs that are due by the tick `cutoff` count, and a tick's work is counted as `one`.
 // None of this is built into the program.
 import ../task_set { Task }
-import ./density { density, is_whole, window }
+import ./density { density, is_whole, time_allowed }
 import ./tick_rules { Oldest, after, debt_on }
 
 pub spec fn lag(task: Task, job: Oldest, tick: Int, cutoff: Int, one: Int) -> Int {
@@ -16,8 +16,8 @@ spec fn jobs_due(task: Task, cutoff: Int) -> Int {
 }
 
 spec fn ideal_ticks(task: Task, tick: Int, cutoff: Int) -> Int {
-  so_far = tick / task.period * window(task) + min(tick % task.period, window(task))
-  min(so_far, jobs_due(task, cutoff) * window(task))
+  so_far = tick / task.period * time_allowed(task) + min(tick % task.period, time_allowed(task))
+  min(so_far, jobs_due(task, cutoff) * time_allowed(task))
 }
 
 spec fn jobs_done(task: Task, job: Oldest, tick: Int) -> Int { (tick - job.age) / task.period }
@@ -41,7 +41,7 @@ pub spec fn is_urgent(task: Task, job: Oldest, tick: Int, cutoff: Int) -> Bool {
 
 // A tick adds at most the density to the lag, and takes off the work that was done. A task that has
 // nothing urgent isn't behind.
-pub proof fn one_more_tick(
+pub proof fn lag_after_a_tick(
   task: Task,
   job: Oldest,
   given: Int?,
@@ -72,7 +72,7 @@ pub proof fn one_more_tick(
   if not is_urgent(task, job, tick, cutoff) {
     jobs = min(jobs_done(task, job, tick), jobs_due(task, cutoff))
     is_idle(task, job, tick, cutoff)
-    is_ahead(
+    has_no_lag(
       task,
       jobs,
       ideal_ticks(task, tick + 1, cutoff),
@@ -97,17 +97,17 @@ proof fn is_idle(task: Task, job: Oldest, tick: Int, cutoff: Int) {
   require tick >= 0 and is_job_at(task, job, tick) and not is_urgent(task, job, tick, cutoff)
 
   spec jobs = min(jobs_done(task, job, tick), jobs_due(task, cutoff))
-  claim ideal_ticks(task, tick + 1, cutoff) <= jobs * window(task)
+  claim ideal_ticks(task, tick + 1, cutoff) <= jobs * time_allowed(task)
   claim work_done(task, job, tick, cutoff) >= jobs * task.execution_time
 }
 
-proof fn is_ahead(task: Task, jobs: Int, ticks: Int, work: Int, one: Int) {
+proof fn has_no_lag(task: Task, jobs: Int, ticks: Int, work: Int, one: Int) {
   require one >= 1 and is_whole(task, one)
-  require ticks <= jobs * window(task) and work >= jobs * task.execution_time
+  require ticks <= jobs * time_allowed(task) and work >= jobs * task.execution_time
 
   claim ticks * density(task, one) <= work * one
 
-  mul_monotonic(ticks, jobs * window(task), density(task, one))
+  mul_monotonic(ticks, jobs * time_allowed(task), density(task, one))
 }
 
 // By the cutoff, the ideal schedule has finished every job that counts.
@@ -128,5 +128,5 @@ pub proof fn is_behind_if_late(task: Task, job: Oldest, cutoff: Int, one: Int) {
 proof fn finishes_in_time(task: Task, cutoff: Int) {
   require cutoff >= 0
 
-  claim ideal_ticks(task, cutoff, cutoff) == jobs_due(task, cutoff) * window(task)
+  claim ideal_ticks(task, cutoff, cutoff) == jobs_due(task, cutoff) * time_allowed(task)
 }

@@ -35,7 +35,7 @@ pub spec fn turns_at(spans: [Span], tick: Int) -> [Turn] {
   if tick < span.start { turns_at(spans[..spans.size - 1], tick) } else { span.turns }
 }
 
-pub spec fn is_late(setup: Setup, state: [Oldest]) -> Bool {
+pub spec fn has_late_job(setup: Setup, state: [Oldest]) -> Bool {
   state.size == setup.tasks.size and any i, job in state { job.age >= setup.tasks[i].deadline }
 }
 
@@ -257,7 +257,7 @@ proof fn obeys_throughout(
 pub proof fn is_late_at_a_miss(setup: Setup, spans: [Span], miss: Miss) {
   require is_schedule(setup, spans) and misses_in(spans).has(miss)
 
-  claim 0 < miss.tick <= end_of(spans) and is_late(setup, state_at(setup, spans, miss.tick))
+  claim 0 < miss.tick <= end_of(spans) and has_late_job(setup, state_at(setup, spans, miss.tick))
 
   (past, span) = (spans[..spans.size - 1], spans[spans.size - 1])
   ends_at_or_after_0(setup, past)
@@ -288,7 +288,7 @@ pub spec fn has_missed_by(spans: [Span], tick: Int) -> Bool {
 
 pub proof fn has_missed_if_late(setup: Setup, spans: [Span], tick: Int) {
   require is_schedule(setup, spans) and tick <= end_of(spans)
-  require is_late(setup, state_at(setup, spans, tick))
+  require has_late_job(setup, state_at(setup, spans, tick))
 
   claim has_missed_by(spans, tick)
 
@@ -297,7 +297,7 @@ pub proof fn has_missed_if_late(setup: Setup, spans: [Span], tick: Int) {
     prove misses_in(spans) == misses_in(past) + span.misses
     if tick <= span.start {
       has_missed_if_late(setup, past, tick)
-    } else if is_late(setup, last_state(setup, past)) {
+    } else if has_late_job(setup, last_state(setup, past)) {
       has_missed_if_late(setup, past, span.start)
     } else {
       state = state_at(setup, spans, tick)

@@ -26,7 +26,7 @@ spec fn knows_job(tasks: [Progress], setup: Setup, spans: [Span], id: JobId) -> 
     and schedule.was_running(spans, id) == (is_oldest and task.is_running)
 }
 
-proof fn has_the_same_job(setup: Setup, spans: [Span], tasks: [Progress], index: Int) {
+proof fn has_the_same_state(setup: Setup, spans: [Span], tasks: [Progress], index: Int) {
   require schedule.is_schedule(setup, spans) and 0 <= index < tasks.size == setup.tasks.size
   require every id: JobId { knows_job(tasks, setup, spans, id) }
 
@@ -112,7 +112,7 @@ spec fn has_miss(misses: [Miss], index: Int, job: Int) -> Bool {
   any miss in misses { miss.id.task == index + 1 and miss.id.job == job }
 }
 
-spec fn is_same_job(before: Progress, after: Progress) -> Bool {
+spec fn has_stood_still(before: Progress, after: Progress) -> Bool {
   after.job == before.job
     and after.work_left == before.work_left
     and after.owed == before.owed
@@ -184,7 +184,7 @@ spec fn is_switched(before: Progress, given: Processor?, cost: Int, after: Progr
     and if given is some(processor) {
       after.last_processor == processor and after.owed == owed_on(before, processor, cost)
     } else {
-      is_same_job(before, after)
+      has_stood_still(before, after)
     }
 }
 

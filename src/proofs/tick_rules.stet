@@ -112,12 +112,12 @@ pub proof fn leaves_no_choice(setup: Setup, state: [Oldest], ours: [Turn], their
 
   claim every i in 0..state.size { processor_of(ours, i) == processor_of(theirs, i) }
 
-  prove every turn in ours { runs_in(theirs, turn) } by {
+  prove every turn in ours { task_runs_in(theirs, turn) } by {
     also_runs(setup, state, ours, theirs, turn)
   }
 
   // The same goes the other way round.
-  prove every turn in theirs { runs_in(ours, turn) } by {
+  prove every turn in theirs { task_runs_in(ours, turn) } by {
     also_runs(setup, state, theirs, ours, turn)
   }
 
@@ -128,21 +128,22 @@ pub proof fn leaves_no_choice(setup: Setup, state: [Oldest], ours: [Turn], their
   }
 }
 
-spec fn runs_in(turns: [Turn], turn: Turn) -> Bool {
+spec fn task_runs_in(turns: [Turn], turn: Turn) -> Bool {
   any other in turns { other.id.task == turn.id.task }
 }
 
 spec fn have_same_tasks(ours: [Turn], theirs: [Turn]) -> Bool {
-  (every turn in ours { runs_in(theirs, turn) }) and every turn in theirs { runs_in(ours, turn) }
+  (every turn in ours { task_runs_in(theirs, turn) })
+    and every turn in theirs { task_runs_in(ours, turn) }
 }
 
 // Otherwise all of theirs would be ahead of it, and so would be ours too, which is one too many.
 proof fn also_runs(setup: Setup, state: [Oldest], ours: [Turn], theirs: [Turn], turn: Turn) {
   require chooses(setup, state, ours) and chooses(setup, state, theirs) and ours.has(turn)
 
-  claim runs_in(theirs, turn)
+  claim task_runs_in(theirs, turn)
 
-  if not runs_in(theirs, turn) {
+  if not task_runs_in(theirs, turn) {
     pigeonhole(theirs + [turn], each => each.id.task, ours.map(each => each.id.task))
   }
 }

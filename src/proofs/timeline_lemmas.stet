@@ -26,7 +26,8 @@ proof fn joining_shows(closed: [Row], row: Row, spans: [Span], first_tick: Int, 
 proof fn opening_shows(rows: [Row], row: Row, spans: [Span], first_tick: Int, span: Span) {
   require shows(rows, spans, first_tick) and comes_next(spans, span)
   require max(first_tick, span.start) == row.start < row.end == span.end
-  require row.turns == turns_at(span.turns, span.start, row.start) and row.misses == span.misses
+  require row.turns == turns_shown_at(span.turns, span.start, row.start)
+    and row.misses == span.misses
 
   claim shows(rows + [row], spans + [span], first_tick)
 }
