@@ -11,7 +11,7 @@
 8. If a study's row says `schedulable`, no run with that set, count and cost ever misses, however long it is.
 9. If a row says `misses`, such a run's first miss is at exactly `ticks`. Otherwise none comes up to and including `ticks`.
 10. A row's memory doesn't grow with how far it looks.
-11. The bound settles a row only if it would have been `undecided`, the set is within the bound, and no job can pay for a migration. It then changes just the verdict, to `schedulable`. The owner has decided that any other such row stays `undecided`: (3,1,3), (4,2,4) and (8,4,8) are within the bound on 2 processors, but with a cost of 3 they miss at tick 16.
+11. The bound settles a row only if it would have been `undecided`, the set is within the bound, and no job can pay for a migration. It then changes just the verdict, to `schedulable`. The owner has decided that it settles nothing where a job might pay: (3,1,3), (4,2,4) and (8,4,8) are within the bound on 2 processors, but with a cost of 3 they miss at tick 16.
 12. A study's page and its `fewest_processors` always agree with its rows.
 13. In a new summary, a task's worst tardiness is above 0 exactly when it has a miss, and a longer run never lowers either of its worst times. So those count its jobs that finished, and its oldest unfinished one if that has missed its deadline. That job is taken to finish at the run's end, plus its work left and its unpaid migration cost, but isn't in `jobs_finished`.
 
