@@ -58,6 +58,8 @@ pub fn judge(setup: Setup) -> Outcome {
   }
 
   if is_settled_by_bound(setup) { return at_limit(setup, :schedulable) }
+
+  // A schedule that can't repeat is only followed now, since the bound would have saved the wait.
   if hyperperiod is none and follow.to_miss(setup) is some(tick) { return misses(tick) }
 
   is_overloaded = task_set.is_overloaded(setup.tasks, setup.processors)
