@@ -5,10 +5,9 @@ import server/scenarios { TestClient, becomes_true, kill, start, wait }
 import server/test_db
 import ../main { with_server }
 import ../model
-import ../samples { dhall }
+import ../samples { Times, dhall, tasks_of }
 import ../simulation { Setup }
 import ../summary { Summary }
-import ../task_set { Task }
 import ./calls { add_long_run, add_run, save_set, sign_up }
 
 with main
@@ -71,15 +70,18 @@ test "a large run gets its summary in the background, even after a crash" {
   })
 }
 
+// On 256 processors for 520 ticks, this has few jobs, but is too large to be summarized at once.
+const late: [Times] = [(4, 3, 2), (4, 3, 2), (4, 3, 2)]
+
+// This is a constant so that the model doesn't run again for each fault.
+const late_summary: Summary =
+  model.summary_of(Setup { tasks: tasks_of(late), processors: 256, migration_cost: 0, ticks: 520 })
+
 test "whatever fails, a run that was accepted gets the whole of its summary" {
   set_time_limit(120s)
-
-  // This has few jobs, but is too large to be summarized at once.
-  task = Task { period: 4, execution_time: 3, deadline: 2 }
-  setup = Setup { tasks: List.filled(3, task), processors: 256, migration_cost: 0, ticks: 520 }
   with_server(() => {
     ann = sign_up("ann")
-    _ = save_set(ann, "Late", List.filled(3, (4, 3, 2)))
+    _ = save_set(ann, "Late", late)
     reply = simulate(() => {
       added = add_run(ann, 1, processors: 256, ticks: 520)
       wait(1s)  // The summary is computed and saved in this time.
@@ -92,7 +94,7 @@ test "whatever fails, a run that was accepted gets the whole of its summary" {
     for i in 0..saved.int_at("items.size") {
       path = "/runs/{saved.int_at("items.{i}.id")}/summary"
       expect becomes_true(2h, () => ann.get(path).status() == 200)
-      expect json.decode<Summary>(ann.get(path).body) == model.summary_of(setup)
+      expect json.decode<Summary>(ann.get(path).body) == late_summary
     }
   })
 }
